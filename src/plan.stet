@@ -1,0 +1,62 @@
+// What the player leaves around one day, and the cues that she gets from it.
+import ./keepsakes { Keepsake, Pull }
+import ./memories { Memory }
+import ./routine { Hour, Place, Weekday }
+
+pub const keepsakes_a_day = 3
+
+pub data Placing { hour: Hour, keepsake: Keepsake }
+
+pub type Plan { pub readonly placings: List<Placing> = [] }
+  claim @placings.size <= keepsakes_a_day
+  // A place holds one keepsake, and a keepsake is in one place.
+  claim every i, a in @placings {
+    every j, b in @placings { i == j or (a.hour != b.hour and a.keepsake != b.keepsake) }
+  }
+
+pub fn Plan.new() -> Plan { Plan {} }
+
+pub fn Plan.keepsake_at(self, hour: Hour) -> Keepsake? {
+  @placings.first_where(placing => placing.hour == hour)?.keepsake
+}
+
+// Leaves a keepsake in place of whatever is there, and moves it if it's somewhere else. Returns
+// false if that would be too many for one day.
+pub fn Plan.leave(edit self, hour: Hour, keepsake: Keepsake) -> Bool {
+  claim if result { @placings.has(Placing { hour, keepsake }) } else { self == old self }
+
+  others = @placings.filter(placing => placing.hour != hour and placing.keepsake != keepsake)
+  if others.size >= keepsakes_a_day { return false }
+  @placings = others + [Placing { hour, keepsake }]
+  true
+}
+
+pub fn Plan.take_back(edit self, hour: Hour) { @placings.retain(placing => placing.hour != hour) }
+
+pub type Noticed = keepsake(Keepsake) | feature(Place)
+
+// Something that she notices. It stirs `memory` only during that hour.
+pub data Cue { hour: Hour, noticed: Noticed, memory: Memory, pull: Pull }
+
+// Returns what a keepsake stirs in this place, which is half as much if the place doesn't suit it.
+pub fn pulls_in(place: Place, keepsake: Keepsake) -> List<(Memory, Pull)> {
+  keepsakes.stirs(keepsake).map(((memory, pull)) => {
+    (memory, if place.sense == keepsake.sense { pull } else { pull / 2 })
+  })
+}
+
+pub fn Plan.cues(self, weekday: Weekday) -> List<Cue> {
+  var cues = List<Cue>()
+  for hour in Hour.all {
+    place = weekday.place(hour)
+    if @keepsake_at(hour) is some(keepsake) {
+      for (memory, pull) in pulls_in(place, keepsake) {
+        cues.push(Cue { hour, noticed: :keepsake(keepsake), memory, pull })
+      }
+    }
+
+    cues.push(Cue { hour, noticed: :feature(place), memory: place.stirs, pull: place.pull })
+  }
+
+  cues
+}
