@@ -118,6 +118,9 @@ pub fn Day.shares(self, memory: Memory, hour: Hour, surfaced: Size) -> List<Shar
   require surfaced <= @recalls.size
   claim result.sum(share => share.amount)
     == strength(@garden.links, @cues, @recalls[..surfaced], memory, hour)
+  claim every share in result {
+    if share.source is :memory(other) { is_awake(@recalls[..surfaced], other) }
+  }
 
   var shares = List<Share>()
   for cue in @cues {

@@ -1,0 +1,54 @@
+import ./garden { Garden }
+import ./plan { Cue, Plan }
+
+fn first_monday() -> Day {
+  var chosen = Plan.new()
+  _ = chosen.leave(:morning, :chalk)
+  _ = chosen.leave(:noon, :wet_coat)
+  Day.live(Garden.new(), chosen.cues(:monday))
+}
+
+test "a chain has only the memories that helped" {
+  steps = chain(first_monday(), :tom)
+  expect steps.map(step => step.memory) == [:room_four, :tom]
+  expect steps[0].shares == [Share { source: :noticed(:keepsake(:chalk)), amount: 60 }]
+  expect steps[1].shares == [Share { source: :memory(:room_four), amount: 44 }]
+}
+
+test "a near miss is measured in its best hour" {
+  miss = nearest_miss(first_monday(), :slate)
+  expect miss.hour == :morning and miss.total() == 60 and miss.feeders() == [:register]
+  expect chain(first_monday(), :slate).is_empty()
+}
+
+test "every chain goes back to real cues by real links" (
+  past: List<List<Memory>>,
+  cues: List<Cue>,
+) {
+  var grown = Garden.new()
+  for recalled in past { grown.sleep(recalled) }
+  lived = Day.live(grown, cues)
+
+  for memory in Memory.all {
+    steps = chain(lived, memory)
+    if lived.position(memory) is none {
+      expect steps.is_empty() and nearest_miss(lived, memory).total() < memory.need
+      continue
+    }
+
+    expect steps.last()?.memory == memory and steps[0].feeders().is_empty()
+    for i, step in steps {
+      expect step.total() >= step.memory.need
+      for share in step.shares {
+        expect match share.source {
+          :noticed(noticed) =>
+            cues.has(Cue { hour: step.hour, noticed, memory: step.memory, pull: share.amount })
+          :memory(other) => steps[..i].any(earlier => earlier.memory == other)
+            and grown.links.any(
+              link => link.other_end(other) == step.memory and link.strength == share.amount
+            )
+        }
+      }
+    }
+  }
+}
