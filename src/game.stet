@@ -1,0 +1,81 @@
+// A whole game, as it stands on one morning.
+import ./day { Day, is_awake }
+import ./garden { Garden }
+import ./keepsakes { Keepsake }
+import ./memoir { Entry, Memoir }
+import ./plan { Plan }
+import ./routine { Hour, Weekday }
+
+// `past` has the plan of each day that she has lived, and `plan` is today's.
+pub type Game {
+  pub readonly garden: Garden,
+  pub readonly memoir: Memoir,
+  pub readonly past: List<Plan>,
+  pub readonly plan: Plan,
+}
+  // Today's page is blank until the evening.
+  claim every entry in @memoir.entries { entry.day < @past.size }
+
+pub fn Game.new() -> Game {
+  Game { garden: Garden.new(), memoir: Memoir.new(), past: [], plan: Plan.new() }
+}
+
+pub fn Game.today(self) -> Size { @past.size }
+
+pub fn Game.weekday(self) -> Weekday { Weekday.of_day(@today()) }
+
+pub fn Game.has_found(self, keepsake: Keepsake) -> Bool {
+  story = keepsake.found_after else return true
+  @memoir.tells(story)
+}
+
+// Returns the keepsakes that the player has, in the order that they turned up.
+pub fn Game.basket(self) -> List<Keepsake> {
+  Keepsake.all.filter(keepsake => keepsake.found_after is none) + @memoir.entries.flat_map(
+    entry => Keepsake.all.filter(keepsake => keepsake.found_after == entry.moment)
+  )
+}
+
+// Returns false if that would be too many for one day.
+pub fn Game.leave(edit self, hour: Hour, keepsake: Keepsake) -> Bool {
+  require @has_found(keepsake)
+
+  @plan.leave(hour, keepsake)
+}
+
+pub fn Game.take_back(edit self, hour: Hour) { @plan.take_back(hour) }
+
+// She lives the day that was planned, writes her page and sleeps. Returns what she recalled.
+pub fn Game.live_day(edit self) -> Day {
+  claim result.garden == old @garden and result.cues == (old @plan).cues((old self).weekday())
+  claim @past == old @past + [old @plan]
+
+  // Tonight's page has just the moments that surfaced today and that she hasn't told before.
+  claim every entry: Entry {
+    if entry.day == old @past.size {
+      @memoir.entries.has(entry)
+        == (entry.moment.kind == :moment
+          and is_awake(result.recalls, entry.moment)
+          and not (old @memoir).tells(entry.moment))
+    } else {
+      @memoir.entries.has(entry) == (old @memoir.entries).has(entry)
+    }
+  }
+
+  // A link that was used is stronger by morning, and any other is fainter, until it's at a limit.
+  claim every i, before in old @garden.links {
+    if is_awake(result.recalls, before.a) and is_awake(result.recalls, before.b) {
+      @garden.links[i].strength > before.strength or @garden.links[i].strength == garden.strongest
+    } else {
+      @garden.links[i].strength < before.strength or @garden.links[i].strength == garden.faintest
+    }
+  }
+
+  today = @today()
+  lived = Day.live(@garden, @plan.cues(@weekday()))
+  recalled = lived.recalled()
+  @memoir.write(today, recalled)
+  @garden.sleep(recalled)
+  @past.push(replace(edit @plan, Plan.new()))
+  lived
+}

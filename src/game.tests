@@ -1,0 +1,36 @@
+import ./playing { follow_walkthrough, lay_out, play_anyhow }
+
+test "a story turns up a keepsake, and the next morning starts with nothing left out" {
+  var game = Game.new()
+  expect game.basket() == [:chalk, :orange, :wet_coat, :seashell]
+
+  lay_out(edit game, [:chalk, none, none, none])
+  _ = game.live_day()
+  expect game.memoir.page(0) == [:register]
+  expect game.basket() == [:chalk, :orange, :wet_coat, :seashell, :photograph]
+  expect game.weekday() == :tuesday and game.plan == Plan.new()
+}
+
+test "left alone she writes no story, and after a year of that all of them can be reached" {
+  var game = Game.new()
+  for _ in 0..364 { _ = game.live_day() }
+  expect game.memoir.entries.is_empty()
+  expect game.garden.links.all(link => link.strength == garden.faintest)
+
+  follow_walkthrough(edit game)
+  expect game.memoir.is_complete() and game.basket().size == Keepsake.all.size
+}
+
+test "however the game was played, every story can still be reached" (
+  days: List<List<(Hour, u8)>>,
+) {
+  var game = Game.new()
+  for picks in days {
+    lived = play_anyhow(edit game, picks)
+    for moment in game.memoir.page(game.today() - 1) { expect lived.position(moment) is not none }
+  }
+
+  while game.weekday() != :monday { _ = game.live_day() }
+  follow_walkthrough(edit game)
+  expect game.memoir.is_complete() and game.memoir.entries.size == 12
+}

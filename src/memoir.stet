@@ -1,0 +1,51 @@
+// Which stories she has written, and on which evening.
+import ./memories { Memory }
+
+pub data Entry { day: Size, moment: Memory }
+
+pub type Memoir { pub readonly entries: List<Entry> = [] }
+  // It holds only moments, and none of them twice.
+  claim every entry in @entries { entry.moment.kind == :moment }
+  claim every i, a in @entries {
+    every j, b in @entries { i == j or a.moment != b.moment }
+  }
+
+pub fn Memoir.new() -> Memoir { Memoir {} }
+
+pub fn Memoir.tells(self, moment: Memory) -> Bool { @entries.any(entry => entry.moment == moment) }
+
+pub fn Memoir.page(self, day: Size) -> List<Memory> {
+  claim every moment: Memory { result.has(moment) == @entries.has(Entry { day, moment }) }
+
+  @entries.filter(entry => entry.day == day).map(entry => entry.moment)
+}
+
+pub fn Memoir.is_complete(self) -> Bool { memories.moments.all(moment => @tells(moment)) }
+
+// Adds the recalled moments that she hasn't told before, in the order that they came to her.
+pub fn Memoir.write(edit self, day: Size, recalled: [Memory]) {
+  claim every entry: Entry {
+    @entries.has(entry)
+      == ((old @entries).has(entry)
+        or (entry.day == day
+          and entry.moment.kind == :moment
+          and recalled.has(entry.moment)
+          and not (old self).tells(entry.moment)))
+  }
+
+  for memory in recalled {
+    if memory.kind == :moment and not @tells(memory) {
+      @entries.push(Entry { day, moment: memory })
+    }
+  }
+}
+
+test "she writes each moment once, and never a name or a room" {
+  var memoir = Memoir.new()
+  memoir.write(0, [:room_four, :register, :tom, :register, :oranges])
+  memoir.write(1, [:oranges])
+  memoir.write(2, [:register, :storm])
+  expect memoir.page(0) == [:register, :oranges]
+  expect memoir.page(1).is_empty() and memoir.page(2) == [:storm]
+  expect not memoir.is_complete()
+}
