@@ -1,16 +1,48 @@
 // What the player is doing and pointing at. The rules are in game.stet.
 import ./game { Game }
 import ./keepsakes { Keepsake }
-import ./routine { Hour, Place }
+import ./memories { Memory }
+import ./replay { Replay }
+import ./routine { Hour, Place, Weekday }
 
+// While there's a `replay`, the screen shows that day, though the game is at the next morning.
 pub data App {
   game: Game,
   hour: Hour = :morning,
   in_hand: Keepsake = :chalk,
   was_refused: Bool = false,
+  replay: Replay? = none,
 }
 
-pub fn App.place(self) -> Place { @game.weekday().place(@hour) }
+pub fn App.shown_day(self) -> Size {
+  if @replay is none { @game.today() } else { @game.today() - 1 }
+}
+
+pub fn App.weekday(self) -> Weekday { Weekday.of_day(@shown_day()) }
+
+pub fn App.shown_hour(self) -> Hour {
+  if @replay is some(playing) { playing.hour() } else { @hour }
+}
+
+pub fn App.place(self) -> Place { @weekday().place(@shown_hour()) }
+
+pub fn App.keepsake_at(self, hour: Hour) -> Keepsake? {
+  if @replay is none {
+    @game.plan.keepsake_at(hour)
+  } else {
+    @game.past[@shown_day()].keepsake_at(hour)
+  }
+}
+
+// Returns the stories that the player has seen surface, which leaves out any still to be replayed.
+pub fn App.told(self) -> List<Memory> {
+  @game.memoir.entries
+    .filter(
+      entry => entry.day < @shown_day()
+        or (@replay is some(playing) and playing.awake().has(entry.moment))
+    )
+    .map(entry => entry.moment)
+}
 
 pub fn App.move_hour(edit self, by: Int) {
   @hour = Hour.all[(Int(@hour) + by).floor_mod(Hour.all.size)]
@@ -27,6 +59,8 @@ pub fn App.move_hand(edit self, by: Int) {
 // Leaves the keepsake that's in hand, or takes it back if it's already here.
 pub fn App.leave_or_take_back(edit self) {
   if @game.plan.keepsake_at(@hour) == @in_hand { return @take_back() }
+
+  // allow(slow-guard): it looks through twelve stories at most, once for each key.
   @was_refused = not @game.leave(@hour, @in_hand)
 }
 
@@ -35,7 +69,6 @@ pub fn App.take_back(edit self) {
   @was_refused = false
 }
 
-pub fn App.begin_day(edit self) {
-  _ = @game.live_day()
-  (@hour, @was_refused) = (:morning, false)
-}
+pub fn App.begin_day(edit self) { @replay = Replay(@game.live_day()) }
+
+pub fn App.wake_up(edit self) { (@replay, @hour, @was_refused) = (none, :morning, false) }

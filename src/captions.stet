@@ -2,8 +2,14 @@
 import extra/tui { Style }
 import ./app { App }
 import ./inks { Line, run }
+import ./memories { Memory }
 import ./pages { listed }
 import ./plan
+import ./replay { Beat, Replay }
+import ./stories
+import ./tracing
+
+pub const caption_rows = 5
 
 pub data Caption { title: Text, lines: List<Line> }
 
@@ -46,4 +52,61 @@ fn advice(app: App) -> Line {
     run(fit, inks.of_sense(sense)),
     run(" From {place.feature}: {place.stirs.label} {place.pull}.", inks.muted),
   ]
+}
+
+pub fn narration(app: App, playing: Replay) -> Caption {
+  lines = playing.shown().last_items(caption_rows).map(beat => narrate(app, playing, beat))
+  Caption { title: "Her day", lines }
+}
+
+fn narrate(app: App, playing: Replay, beat: Beat) -> Line {
+  match beat {
+    :arrive(hour) => {
+      place = app.weekday().place(hour)
+      things = if app.keepsake_at(hour) is some(keepsake) {
+        "{place.feature}, and {keepsake.phrase}"
+      } else {
+        "only {place.feature}"
+      }
+
+      [run("{capitalized(hour.name)} {place.phrase}. She notices {things}.")]
+    }
+    :surface(position) => {
+      memory = playing.day.recalls[position].memory
+      [
+        run("  {memory.label.pad_end(11)}", inks.awake),
+        run("“{stories.words(memory).thought}”", inks.musing),
+      ]
+    }
+  }
+}
+
+const misses_shown = 3
+
+pub fn day_summary(app: App, playing: Replay) -> Caption {
+  recalled = playing.day.recalled()
+  used = playing.day.garden.links.count(link => link.is_used_by(recalled))
+  var lines: List<Line> = [
+    [
+      run(
+        "She recalled {recalled.size.with_noun("memory", "memories")}. Tonight {used.with_noun("link grows", "links grow")}, and the rest fade a little."
+      ),
+    ],
+  ]
+
+  fresh = app.game.memoir.page(app.shown_day()).map(moment => "{moment.label}")
+  if not fresh.is_empty() {
+    lines.push([run("New for the memoir: {listed(fresh)}.", inks.blossom)])
+  }
+
+  misses = Memory.all
+    .filter(memory => not recalled.has(memory))
+    .map(memory => tracing.nearest_miss(playing.day, memory))
+    .filter(miss => miss.total() * 2 >= miss.memory.need)
+    .sorted_by(miss => miss.memory.need - miss.total())
+  near = misses.first_items(misses_shown)
+    .map(miss => "{miss.memory.label} ({miss.total()} of {miss.memory.need})")
+  if not near.is_empty() { lines.push([run("Nearly: {listed(near)}.", inks.muted)]) }
+
+  Caption { title: "The day is over", lines }
 }

@@ -81,6 +81,8 @@ pub fn Link.other_end(self, memory: Memory) -> Memory? {
   if @a == memory { @b } else if @b == memory { @a } else { none }
 }
 
+pub fn Link.is_used_by(self, recalled: [Memory]) -> Bool { recalled.has(@a) and recalled.has(@b) }
+
 pub type Garden { pub readonly links: List<Link> }
   // No link is ever erased or moved, and none can be weaker than `faintest`.
   claim @links.size == first_links.size
@@ -102,8 +104,7 @@ pub fn Garden.sleep(edit self, recalled: [Memory]) {
   }
 
   @links = @links.map(each => {
-    is_used = recalled.has(each.a) and recalled.has(each.b)
-    change = if is_used { growth } else { -fading }
+    change = if each.is_used_by(recalled) { growth } else { -fading }
     Link { ..each, strength: (each.strength + change).clamp(faintest, strongest) }
   })
 }

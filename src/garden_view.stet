@@ -4,7 +4,17 @@ import ./garden { Link, Strength }
 import ./inks
 import ./memories { Memory }
 
-pub data Scene { links: List<Link>, told: List<Memory> = [], stirred: List<Memory> = [] }
+// A spark on its way along a link, of which it has run `percent`.
+pub data Spark { from: Memory, to: Memory, percent: Int }
+
+pub data Scene {
+  links: List<Link>,
+  told: List<Memory> = [],
+  stirred: List<Memory> = [],
+  awake: List<Memory> = [],
+  glowing: List<Link> = [],
+  sparks: List<Spark> = [],
+}
 
 // Room for half of the widest label at each side.
 const margin = 5
@@ -22,11 +32,18 @@ type Cell { dots: u8, style: Style }
 // Trails that cross share a cell, which takes the style of the later one.
 type Trails { cells: Map<(Int, Int), Cell> = Map() }
 
-fn Trails.add(edit self, from: (Int, Int), to: (Int, Int), spacing: Int, style: Style) {
+fn Trails.add(
+  edit self,
+  from: (Int, Int),
+  to: (Int, Int),
+  spacing: Int,
+  style: Style,
+  percent: Int = 100,
+) {
   (left, top) = (from.0 * 2, from.1 * 4 + 2)
   (across, down) = ((to.0 - from.0) * 2, (to.1 - from.1) * 4)
   length = max(max(across.abs(), down.abs()), 1)
-  for step in 0..=length {
+  for step in 0..=length * percent / 100 {
     if step % spacing != 0 { continue }
     (x, y) = (left + across * step / length, top + down * step / length)
     edit cell = @cells.get_or_insert((x.floor_div(2), y.floor_div(4)), Cell { dots: 0, style })
@@ -36,8 +53,8 @@ fn Trails.add(edit self, from: (Int, Int), to: (Int, Int), spacing: Int, style: 
 
 // The distance between a trail's dots, and their colour. Even the faintest link is drawn.
 table look(strength: Strength) -> (Int, Style) {
-  ..=15   => (3, inks.faint)
-  16..=29 => (2, inks.ink(65))
+  ..=15   => (2, inks.faint)
+  16..=29 => (1, inks.ink(65))
   30..=43 => (1, inks.ink(71))
   else    => (1, inks.ink(120))
 }
@@ -47,6 +64,14 @@ pub fn draw(edit frame: Frame, scene: Scene) {
   for link in scene.links.sorted_by(each => each.strength) {
     (spacing, style) = look(link.strength)
     trails.add(plot(frame, link.a), plot(frame, link.b), spacing, style)
+  }
+
+  for link in scene.glowing {
+    trails.add(plot(frame, link.a), plot(frame, link.b), 1, inks.glow)
+  }
+
+  for spark in scene.sparks {
+    trails.add(plot(frame, spark.from), plot(frame, spark.to), 1, inks.strong, spark.percent)
   }
 
   for (column, row), cell in trails.cells {
@@ -70,6 +95,7 @@ fn mark(scene: Scene, memory: Memory) -> Char {
 }
 
 fn label_style(scene: Scene, memory: Memory) -> Style {
+  if scene.awake.has(memory) { return inks.awake }
   if scene.stirred.has(memory) { return inks.stirred }
   if memory.kind == :moment {
     return if scene.told.has(memory) { inks.blossom } else { inks.bud }

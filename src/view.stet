@@ -2,17 +2,18 @@
 import extra/term_ui as ui
 import extra/tui { Frame, Style }
 import ./app { App }
-import ./captions { Caption }
-import ./garden_view { Scene }
+import ./captions { Caption, caption_rows }
+import ./garden_view { Scene, Spark }
 import ./inks { Line, run }
 import ./keepsakes
 import ./memories
+import ./replay { Replay }
 import ./routine { Hour }
+import ./tracing
 
 const least_columns = 80
 const least_rows = 24
 const side_columns = 21
-const caption_rows = 5
 
 // This runs again after every key or timer, so the state changes only inside a handler.
 pub fn show(edit app: App) {
@@ -25,6 +26,8 @@ pub fn show(edit app: App) {
         ui.text(
           "Please make the window at least {least_columns} by {least_rows}, or press q to quit."
         )
+      } else if app.replay is some(playing) {
+        if playing.is_over() { dusk(edit app, playing) } else { watching(edit app, playing) }
       } else {
         planning(edit app)
       }
@@ -36,8 +39,11 @@ pub fn show(edit app: App) {
 
 fn planning(edit app: App) {
   stirred = keepsakes.stirs(app.in_hand).map(((memory, _)) => memory)
-  told = app.game.memoir.entries.map(entry => entry.moment)
-  board(app, Scene { links: app.game.garden.links, told, stirred }, captions.basket(app))
+  board(
+    app,
+    Scene { links: app.game.garden.links, told: app.told(), stirred },
+    captions.basket(app),
+  )
   key_line([
     ("↑↓", "place"),
     ("←→", "thing"),
@@ -55,10 +61,40 @@ fn planning(edit app: App) {
   if ui.is_pressed(:enter) { app.begin_day() }
 }
 
+fn watching(edit app: App, playing: Replay) {
+  var scene = lit_scene(app, playing)
+  scene.stirred = playing.day.cues.filter(cue => cue.hour == playing.hour()).map(cue => cue.memory)
+  if playing.spark() is some((position, ticks)) {
+    step = tracing.step_at(playing.day, position)
+    percent = 100 * (ticks + 1) / replay.spark_ticks
+    scene.sparks = step.feeders().map(from => Spark { from, to: step.memory, percent })
+  }
+
+  board(app, scene, captions.narration(app, playing))
+  key_line([("Enter", "skip to dusk"), ("q", "quit")])
+
+  if edit app.replay is some(running) {
+    if ui.every("replay", replay.tick_time) { running.tick() }
+    if ui.is_pressed(:enter) { running.skip() }
+  }
+}
+
+fn dusk(edit app: App, playing: Replay) {
+  board(app, lit_scene(app, playing), captions.day_summary(app, playing))
+  key_line([("Enter", "next morning"), ("q", "quit")])
+
+  if ui.is_pressed(:enter) { app.wake_up() }
+}
+
+fn lit_scene(app: App, playing: Replay) -> Scene {
+  (links, awake) = (playing.day.garden.links, playing.awake())
+  Scene { links, told: app.told(), awake, glowing: links.filter(link => link.is_used_by(awake)) }
+}
+
 // Her day on the left, the garden beside it, and a caption below.
 fn board(app: App, scene: Scene, caption: Caption) {
   ui.row(() => {
-    ui.label("{app.game.weekday().label}, day {app.game.today() + 1}", style: inks.strong)
+    ui.label("{app.weekday().label}, day {app.shown_day() + 1}", style: inks.strong)
     ui.spacer()
     ui.label("✿ {scene.told.size} of {memories.moments.size} stories", style: inks.blossom)
   })
@@ -78,8 +114,8 @@ fn board(app: App, scene: Scene, caption: Caption) {
 
 fn draw_routine(edit frame: Frame, app: App) {
   for i, hour in Hour.all {
-    (row, place) = (2 * i, app.game.weekday().place(hour))
-    is_here = hour == app.hour
+    (row, place) = (2 * i, app.weekday().place(hour))
+    is_here = hour == app.shown_hour()
     frame.put(
       0,
       row,
@@ -88,7 +124,7 @@ fn draw_routine(edit frame: Frame, app: App) {
     )
     frame.put(11, row, place.label, if is_here { inks.strong } else { inks.plain })
     frame.put(2, row + 1, place.sense.name, inks.of_sense(place.sense))
-    if app.game.plan.keepsake_at(hour) is some(keepsake) {
+    if app.keepsake_at(hour) is some(keepsake) {
       frame.put(8, row + 1, keepsake.label, Style { ..inks.of_sense(keepsake.sense), bold: true })
     } else {
       frame.put(11, row + 1, "·", inks.faint)

@@ -18,6 +18,16 @@ fn Player.press(edit self, keys: Str) -> Text {
   @session.render((edit provider) => with ui.View = edit provider { show(edit @app) }).text()
 }
 
+// Returns the text on the screen after this long.
+fn Player.wait(edit self, time: Duration) -> Text {
+  for _ in 0..time.ms() / replay.tick_time.ms() {
+    @session.advance(replay.tick_time)
+    _ = @press("")
+  }
+
+  @press("")
+}
+
 test "the basket says what a keepsake would stir in the chosen place" {
   var player = Player()
   expect player.press("").contains("Here it stirs Room Four 60, Register 40 and Slate 50.")
@@ -38,9 +48,25 @@ test "Space leaves a keepsake or takes it back, and a fourth is refused" {
   expect player.app.game.plan.keepsake_at(:afternoon) is none
 }
 
-test "Enter lives the day" {
+test "the day plays out, and gives nothing away early" {
   var player = Player()
-  screen = player.press(" \r{left}")
+  screen = player.press(" \r")
+  expect screen.contains("Morning in the kitchen. She notices the stove, and a box of chalk.")
+  expect screen.contains("? Register") and screen.contains("0 of 12") and not screen.contains("“")
+
+  expect player.wait(2s).contains("Room Four  “Tall windows")
+  expect player.wait(2s).contains("✿ Register")
+
+  dusk_screen = player.wait(10s)
+  expect dusk_screen.contains("Monday, day 1") and dusk_screen.contains("1 of 12")
+  expect dusk_screen.contains("She recalled 3 memories. Tonight 2 links grow")
+  expect dusk_screen.contains("New for the memoir: Register.")
+  expect dusk_screen.contains("Nearly: Ivy (38 of 40), Mei (30 of 40) and Ruth (26 of 40).")
+}
+
+test "Enter lives the day, skips to dusk and goes on to the next morning" {
+  var player = Player()
+  screen = player.press(" \r\r\r{left}")
   expect screen.contains("Tuesday, day 2") and screen.contains("✿ Register")
   expect player.app.in_hand == :photograph
 }
