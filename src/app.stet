@@ -1,9 +1,14 @@
 // What the player is doing and pointing at. The rules are in game.stet.
+import ./day { Day }
 import ./game { Game }
+import ./garden { Garden }
 import ./keepsakes { Keepsake }
 import ./memories { Memory }
 import ./replay { Replay }
 import ./routine { Hour, Place, Weekday }
+
+// A page that covers the board.
+pub type Sheet = chain(Memory)
 
 // While there's a `replay`, the screen shows that day, though the game is at the next morning.
 pub data App {
@@ -12,10 +17,18 @@ pub data App {
   in_hand: Keepsake = :chalk,
   was_refused: Bool = false,
   replay: Replay? = none,
+  last_day: Day? = none,
+  is_walking: Bool = false,
+  looking_at: Memory = :room_four,
+  sheet: Sheet? = none,
 }
 
 pub fn App.shown_day(self) -> Size {
   if @replay is none { @game.today() } else { @game.today() - 1 }
+}
+
+pub fn App.shown_garden(self) -> Garden {
+  if @replay is some(playing) { playing.day.garden } else { @game.garden }
 }
 
 pub fn App.weekday(self) -> Weekday { Weekday.of_day(@shown_day()) }
@@ -69,6 +82,33 @@ pub fn App.take_back(edit self) {
   @was_refused = false
 }
 
-pub fn App.begin_day(edit self) { @replay = Replay(@game.live_day()) }
+// Moves to the next memory in this row of the garden, if there is one.
+pub fn App.walk_across(edit self, by: Int) {
+  from = @looking_at
+  next = Memory.all.first_where(
+    memory => memory.row == from.row and memory.column == from.column + 2 * by
+  )
+  if next is some(memory) { @looking_at = memory }
+}
+
+// Moves to the nearest memory in the next row. Rows are staggered, so this leans left from an odd
+// row and right from an even one, and a step back undoes it.
+pub fn App.walk_down(edit self, by: Int) {
+  from = @looking_at
+  aim = from.column + if from.row % 2 == 0 { 1 } else { -1 }
+  next = Memory.all
+    .filter(memory => memory.row == from.row + by)
+    .min_by(memory => (memory.column - aim).abs())
+  if next is some(memory) { @looking_at = memory }
+}
+
+pub fn App.can_trace(self) -> Bool {
+  @last_day is some(lived) and lived.position(@looking_at) is not none
+}
+
+pub fn App.begin_day(edit self) {
+  lived = @game.live_day()
+  (@replay, @last_day) = (Replay(lived), lived)
+}
 
 pub fn App.wake_up(edit self) { (@replay, @hour, @was_refused) = (none, :morning, false) }

@@ -14,6 +14,7 @@ pub data Scene {
   awake: List<Memory> = [],
   glowing: List<Link> = [],
   sparks: List<Spark> = [],
+  selected: Memory? = none,
 }
 
 // Room for half of the widest label at each side.
@@ -82,7 +83,8 @@ pub fn draw(edit frame: Frame, scene: Scene) {
   for memory in Memory.all {
     label = "{mark(scene, memory)} {memory.label}"
     (column, row) = plot(frame, memory)
-    frame.put(column - label.char_count() / 2, row, label, label_style(scene, memory))
+    style = Style { ..label_style(scene, memory), reverse: scene.selected == memory }
+    frame.put(column - label.char_count() / 2, row, label, style)
   }
 }
 

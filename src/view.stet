@@ -1,10 +1,11 @@
 // What the screen shows, and what each key does.
 import extra/term_ui as ui
 import extra/tui { Frame, Style }
-import ./app { App }
+import ./app { App, Sheet }
 import ./captions { Caption, caption_rows }
 import ./garden_view { Scene, Spark }
 import ./inks { Line, run }
+import ./inspection
 import ./keepsakes
 import ./memories
 import ./replay { Replay }
@@ -26,6 +27,10 @@ pub fn show(edit app: App) {
         ui.text(
           "Please make the window at least {least_columns} by {least_rows}, or press q to quit."
         )
+      } else if app.sheet is some(sheet) {
+        reading(edit app, sheet)
+      } else if app.is_walking {
+        walking(edit app)
       } else if app.replay is some(playing) {
         if playing.is_over() { dusk(edit app, playing) } else { watching(edit app, playing) }
       } else {
@@ -49,6 +54,7 @@ fn planning(edit app: App) {
     ("←→", "thing"),
     ("Space", "leave"),
     ("Enter", "begin"),
+    ("g", "garden"),
     ("q", "quit"),
   ])
 
@@ -59,6 +65,7 @@ fn planning(edit app: App) {
   if ui.is_pressed(:char(' ')) { app.leave_or_take_back() }
   if ui.is_pressed(:char('x')) or ui.is_pressed(:backspace) { app.take_back() }
   if ui.is_pressed(:enter) { app.begin_day() }
+  if ui.is_pressed(:char('g')) { app.is_walking = true }
 }
 
 fn watching(edit app: App, playing: Replay) {
@@ -81,14 +88,61 @@ fn watching(edit app: App, playing: Replay) {
 
 fn dusk(edit app: App, playing: Replay) {
   board(app, lit_scene(app, playing), captions.day_summary(app, playing))
-  key_line([("Enter", "next morning"), ("q", "quit")])
+  key_line([("Enter", "next morning"), ("g", "trace in the garden"), ("q", "quit")])
 
   if ui.is_pressed(:enter) { app.wake_up() }
+  if ui.is_pressed(:char('g')) { app.is_walking = true }
 }
 
 fn lit_scene(app: App, playing: Replay) -> Scene {
   (links, awake) = (playing.day.garden.links, playing.awake())
   Scene { links, told: app.told(), awake, glowing: links.filter(link => link.is_used_by(awake)) }
+}
+
+fn walking(edit app: App) {
+  links = app.shown_garden().links
+  var scene = Scene { links, told: app.told(), selected: app.looking_at }
+  if app.last_day is some(lived) {
+    steps = tracing.chain(lived, app.looking_at)
+    scene.awake = steps.map(step => step.memory)
+    scene.glowing = links.filter(link => link.is_used_by(scene.awake))
+  }
+
+  board(app, scene, inspection.caption(app, app.looking_at))
+  var keys: List<(Str, Str)> = [("↑↓←→", "walk"), ("g", "back"), ("q", "quit")]
+  if app.can_trace() { keys.insert(1, ("Enter", "trace the whole chain")) }
+  key_line(keys)
+
+  if ui.is_pressed(:up) { app.walk_down(-1) }
+  if ui.is_pressed(:down) { app.walk_down(1) }
+  if ui.is_pressed(:left) { app.walk_across(-1) }
+  if ui.is_pressed(:right) { app.walk_across(1) }
+  if app.can_trace() and ui.is_pressed(:enter) { app.sheet = :chain(app.looking_at) }
+  if ui.is_pressed(:char('g')) or ui.is_pressed(:escape) { app.is_walking = false }
+}
+
+fn reading(edit app: App, sheet: Sheet) {
+  match sheet {
+    :chain(memory) => {
+      lived = app.last_day else panic("a chain is opened only after a day")
+      paper("How she came to {memory.label}", () => inspection.show_chain(lived, memory))
+      key_line([("↑↓", "scroll"), ("Enter", "back")])
+    }
+  }
+
+  if ui.is_pressed(:enter) or ui.is_pressed(:escape) { app.sheet = none }
+}
+
+// A page of text in the middle of the screen, which scrolls if it's too long.
+fn paper(title: Str, children: fn()) {
+  ui.row(height: :fill, () => {
+    ui.spacer()
+    ui.panel(title, width: :fixed(least_columns - 2), padding: (2, 1), () => {
+      ui.scroll(title, children)
+    })
+
+    ui.spacer()
+  })
 }
 
 // Her day on the left, the garden beside it, and a caption below.

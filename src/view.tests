@@ -1,5 +1,7 @@
 // A Session runs the view with no terminal.
 import ./game { Game }
+import ./memories { Memory }
+import ./playing { lay_out, walkthrough }
 
 const up = "\x1b[A"
 const down = "\x1b[B"
@@ -76,4 +78,72 @@ test "a small window asks for more room, and no key acts unseen" {
   player.session.resize((79, 24))
   _ = player.press("")
   expect player.press(" \r").contains("at least 80 by 24") and player.app.game == Game.new()
+}
+
+test "the garden gives a missing story's hint, and what could reach it" {
+  var player = Player()
+  screen = player.press("g{up}{up}")
+  expect screen.contains("Reading, a missing story: needs 80")
+  expect screen.contains("Links: Tom 10, Ivy 10, Harbour 10")
+  expect screen.contains("Cues:  nothing in your basket yet")
+  expect player.press(right).contains("Cues:  orange 50 (scent)")
+}
+
+test "a memory can be traced at dusk, and the next morning" {
+  var player = Player()
+  _ = player.press(" {down}{right}{right} \r\rg")
+  expect player.press(up).contains("Today it fell short: Room Four 24 + Tom 14 = 38 of 40")
+  expect player.press("{down}{left}{left}")
+    .contains("Today it surfaced: wet coat 40 + Cloakroom 16 + Mei 10 = 66 of 60")
+
+  screen = player.press("\r")
+  for line in [
+    "Room Four  60 of 40 ← chalk 60",
+    "Tom        44 of 40 ← Room Four 44",
+    "Cloakroom  80 of 40 ← wet coat 60 + the coat hooks 10 + Tom 10",
+    "Mei        66 of 40 ← wet coat 20 + Room Four 20 + Tom 10 + Cloakroom",
+    "Red Coat   66 of 60 ← wet coat 40 + Cloakroom 16 + Mei 10",
+  ] {
+    expect screen.contains(line)
+  }
+
+  expect not screen.contains("Register")
+
+  player.app.sheet = none
+  player.app.wake_up()
+  screen_next_day = player.press("")
+  expect screen_next_day.contains("Links: Cloakroom 26, Mei 20")
+  expect screen_next_day.contains("Yesterday it surfaced: wet coat 40 + Cloakroom 16")
+}
+
+test "the arrows reach every memory" {
+  var reached: List<Memory> = [:room_four], done = 0
+  while done < reached.size {
+    for key in [up, down, left, right] {
+      var player = Player()
+      player.app.looking_at = reached[done]
+      _ = player.press("g{key}")
+      reached.push_unique(player.app.looking_at)
+    }
+
+    done += 1
+  }
+
+  expect reached.size == Memory.all.size
+}
+
+test "no caption is cut short on the way through a whole game" {
+  var player = Player()
+  for keepsakes in walkthrough {
+    lay_out(edit player.app.game, keepsakes)
+    expect not player.press("").contains("…") and not player.press("\r\r").contains("…")
+    _ = player.press("g")
+    for memory in Memory.all {
+      player.app.looking_at = memory
+      expect not player.press("").contains("…")
+    }
+
+    _ = player.press("g")
+    player.app.wake_up()
+  }
 }

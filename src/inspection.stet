@@ -1,0 +1,91 @@
+// Says what's known of one memory, and spells out the chain that woke it.
+import extra/term_ui as ui
+import ./app { App }
+import ./captions { Caption, capitalized }
+import ./day { Day, Share }
+import ./inks { Line, run }
+import ./keepsakes
+import ./memories { Memory }
+import ./stories
+import ./tracing { Step }
+
+pub fn caption(app: App, memory: Memory) -> Caption {
+  words = stories.words(memory)
+  is_missing = memory.kind == :moment and not app.told().has(memory)
+  title = if is_missing { "{memory.label}, a missing story" } else { words.title }
+  links = app.shown_garden().links
+    .filter_map(link => "{(try link.other_end(memory)).label} {link.strength}")
+
+  var lines: List<Line> = [
+    [run(words.hint, inks.musing)],
+    [run("Links: ", inks.muted), run(links.join(", "))],
+    [run("Cues:  ", inks.muted), run(cues_in_basket(app, memory))],
+  ]
+  if app.last_day is some(lived) {
+    when = if app.replay is none { "Yesterday" } else { "Today" }
+    lines.push([run("{when} ")] + outcome(lived, memory))
+  }
+
+  Caption { title: "{title}: needs {memory.need}", lines }
+}
+
+fn cues_in_basket(app: App, memory: Memory) -> Text {
+  cues = app.game.basket().filter_map(keepsake => {
+    (_, pull) = try keepsakes.stirs(keepsake).first_where(((stirred, _)) => stirred == memory)
+    "{keepsake.label} {pull} ({keepsake.sense.name})"
+  })
+
+  if cues.is_empty() { "nothing in your basket yet" } else { cues.join(", ") }
+}
+
+fn outcome(lived: Day, memory: Memory) -> Line {
+  if lived.position(memory) is some(position) {
+    return [run("it surfaced: ", inks.glow), run(sum(tracing.step_at(lived, position)))]
+  }
+
+  miss = tracing.nearest_miss(lived, memory)
+  if miss.shares.is_empty() { return [run("nothing reached it.")] }
+  [run("it fell short: ", inks.bud), run(sum(miss))]
+}
+
+// As in "Room Four 24 + Tom 14 = 38 of 40".
+fn sum(step: Step) -> Text { "{addition(step)} = {step.total()} of {step.memory.need}" }
+
+fn addition(step: Step) -> Text {
+  step.shares.map(share => "{source_label(share)} {share.amount}").join(" + ")
+}
+
+fn source_label(share: Share) -> Str {
+  match share.source {
+    :noticed(:keepsake(keepsake)) => keepsake.label
+    :noticed(:feature(place)) => place.feature
+    :memory(other) => other.label
+  }
+}
+
+// Lists every step from the first cue to a memory that surfaced, under the hour that it happened
+// in.
+pub fn show_chain(lived: Day, memory: Memory) {
+  ui.column(
+    gap: 1,
+    () => for steps in tracing.chain(lived, memory).chunks_by(step => step.hour) {
+      ui.column(() => {
+        ui.label(capitalized(steps[0].hour.name), style: inks.strong)
+        for step in steps { show_step(step) }
+      })
+    },
+  )
+}
+
+fn show_step(step: Step) {
+  ui.row(gap: 1, () => {
+    ui.label(step.memory.label, style: inks.awake, width: :fixed(9))
+    ui.label(
+      "{step.total()} of {step.memory.need} ←",
+      style: inks.muted,
+      align: :right,
+      width: :fixed(11),
+    )
+    ui.text(addition(step), width: :fill)
+  })
+}
