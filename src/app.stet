@@ -8,7 +8,8 @@ import ./replay { Replay }
 import ./routine { Hour, Place, Weekday }
 
 // A page that covers the board.
-pub type Sheet = chain(Memory)
+// `evening` is the page that she has just written, and `memoir` is any day's.
+pub type Sheet = help | chain(Memory) | evening | memoir(Size)
 
 // While there's a `replay`, the screen shows that day, though the game is at the next morning.
 pub data App {
@@ -106,9 +107,18 @@ pub fn App.can_trace(self) -> Bool {
   @last_day is some(lived) and lived.position(@looking_at) is not none
 }
 
+// Opens the memoir at the last evening before the day that's shown.
+pub fn App.open_memoir(edit self) { @sheet = :memoir(max(@shown_day() - 1, 0)) }
+
+pub fn App.turn_page(edit self, by: Int) {
+  if @sheet is :memoir(day) and 0 <= day + by < @shown_day() { @sheet = :memoir(day + by) }
+}
+
 pub fn App.begin_day(edit self) {
   lived = @game.live_day()
   (@replay, @last_day) = (Replay(lived), lived)
 }
 
-pub fn App.wake_up(edit self) { (@replay, @hour, @was_refused) = (none, :morning, false) }
+pub fn App.wake_up(edit self) {
+  (@replay, @sheet, @hour, @was_refused) = (none, none, :morning, false)
+}

@@ -31,9 +31,8 @@ pub fn Game.has_found(self, keepsake: Keepsake) -> Bool {
 
 // Returns the keepsakes that the player has, in the order that they turned up.
 pub fn Game.basket(self) -> List<Keepsake> {
-  Keepsake.all.filter(keepsake => keepsake.found_after is none) + @memoir.entries.flat_map(
-    entry => Keepsake.all.filter(keepsake => keepsake.found_after == entry.moment)
-  )
+  Keepsake.all.filter(keepsake => keepsake.found_after is none)
+    + @memoir.entries.flat_map(entry => keepsakes.found_by(entry.moment))
 }
 
 // Returns false if that would be too many for one day.

@@ -1,5 +1,6 @@
 // Chalk colours on a dark board. Whatever a colour says is also said by a mark, a weight or a word,
 // so the game can be played without them.
+import extra/term_ui as ui
 import extra/tui { Run, Style }
 import ./keepsakes { Sense }
 
@@ -30,3 +31,9 @@ pub table of_sense(sense: Sense) -> Style {
 pub type Line = List<Run>
 
 pub fn run(text: Str, style: Style = plain) -> Run { Run { text, style } }
+
+// Lists the keys that work now, with what each one does.
+pub fn key_line(keys: [(Str, Str)]) {
+  line: Line = keys.flat_map(((key, action)) => [run(key, strong), run(" {action}  ", muted)])
+  ui.styled_text(line, wraps: false)
+}

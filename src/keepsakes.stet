@@ -24,6 +24,10 @@ pub table Keepsake | label: Str     | phrase: Str                | sense: Sense 
   handbell         | "handbell"     | "a brass handbell"         | :sound       | :waltz
 }
 
+pub fn found_by(story: Memory) -> List<Keepsake> {
+  Keepsake.all.filter(keepsake => keepsake.found_after == story)
+}
+
 // Each pull is even, so that a place that doesn't suit the keepsake gives exactly half of it.
 pub table stirs(keepsake: Keepsake) -> List<(Memory, Pull)> {
   :chalk        => [(:room_four, 60), (:register, 40), (:slate, 50)]

@@ -33,7 +33,7 @@ fn run_on_screen(edit app: App) -> ui.Ending {
 
 fn main() -> u8 {
   _ = cli.read<Options>("chalk") catch e { return cli.report(e) }
-  var app = App { game: Game.new() }
+  var app = App { game: Game.new(), sheet: :help }
   ending = run_on_screen(edit app) catch e {
     return io.report(1, "chalk: can't use the terminal: {e}")
   }

@@ -1,15 +1,16 @@
 // What the screen shows, and what each key does.
 import extra/term_ui as ui
 import extra/tui { Frame, Style }
-import ./app { App, Sheet }
+import ./app { App }
 import ./captions { Caption, caption_rows }
 import ./garden_view { Scene, Spark }
-import ./inks { Line, run }
+import ./inks { key_line }
 import ./inspection
 import ./keepsakes
 import ./memories
 import ./replay { Replay }
 import ./routine { Hour }
+import ./sheets
 import ./tracing
 
 const least_columns = 80
@@ -28,7 +29,7 @@ pub fn show(edit app: App) {
           "Please make the window at least {least_columns} by {least_rows}, or press q to quit."
         )
       } else if app.sheet is some(sheet) {
-        reading(edit app, sheet)
+        sheets.show(edit app, sheet)
       } else if app.is_walking {
         walking(edit app)
       } else if app.replay is some(playing) {
@@ -39,6 +40,8 @@ pub fn show(edit app: App) {
     }),
   )
 
+  if app.sheet is none and ui.is_pressed(:char('m')) { app.open_memoir() }
+  if app.sheet is none and ui.is_pressed(:char('?')) { app.sheet = :help }
   if ui.is_pressed(:char('q')) { ui.quit() }
 }
 
@@ -55,7 +58,8 @@ fn planning(edit app: App) {
     ("Space", "leave"),
     ("Enter", "begin"),
     ("g", "garden"),
-    ("q", "quit"),
+    ("m", "memoir"),
+    ("?", "help"),
   ])
 
   if ui.is_pressed(:up) { app.move_hour(-1) }
@@ -88,9 +92,9 @@ fn watching(edit app: App, playing: Replay) {
 
 fn dusk(edit app: App, playing: Replay) {
   board(app, lit_scene(app, playing), captions.day_summary(app, playing))
-  key_line([("Enter", "next morning"), ("g", "trace in the garden"), ("q", "quit")])
+  key_line([("Enter", "read her page"), ("g", "trace in the garden"), ("q", "quit")])
 
-  if ui.is_pressed(:enter) { app.wake_up() }
+  if ui.is_pressed(:enter) { app.sheet = :evening }
   if ui.is_pressed(:char('g')) { app.is_walking = true }
 }
 
@@ -119,30 +123,6 @@ fn walking(edit app: App) {
   if ui.is_pressed(:right) { app.walk_across(1) }
   if app.can_trace() and ui.is_pressed(:enter) { app.sheet = :chain(app.looking_at) }
   if ui.is_pressed(:char('g')) or ui.is_pressed(:escape) { app.is_walking = false }
-}
-
-fn reading(edit app: App, sheet: Sheet) {
-  match sheet {
-    :chain(memory) => {
-      lived = app.last_day else panic("a chain is opened only after a day")
-      paper("How she came to {memory.label}", () => inspection.show_chain(lived, memory))
-      key_line([("↑↓", "scroll"), ("Enter", "back")])
-    }
-  }
-
-  if ui.is_pressed(:enter) or ui.is_pressed(:escape) { app.sheet = none }
-}
-
-// A page of text in the middle of the screen, which scrolls if it's too long.
-fn paper(title: Str, children: fn()) {
-  ui.row(height: :fill, () => {
-    ui.spacer()
-    ui.panel(title, width: :fixed(least_columns - 2), padding: (2, 1), () => {
-      ui.scroll(title, children)
-    })
-
-    ui.spacer()
-  })
 }
 
 // Her day on the left, the garden beside it, and a caption below.
@@ -184,10 +164,4 @@ fn draw_routine(edit frame: Frame, app: App) {
       frame.put(11, row + 1, "·", inks.faint)
     }
   }
-}
-
-fn key_line(keys: [(Str, Str)]) {
-  line: Line =
-    keys.flat_map(((key, action)) => [run(key, inks.strong), run(" {action}  ", inks.muted)])
-  ui.styled_text(line, wraps: false)
 }

@@ -1,7 +1,7 @@
 // A Session runs the view with no terminal.
 import ./game { Game }
 import ./memories { Memory }
-import ./playing { lay_out, walkthrough }
+import ./playing { follow_walkthrough, lay_out, walkthrough }
 
 const up = "\x1b[A"
 const down = "\x1b[B"
@@ -66,9 +66,9 @@ test "the day plays out, and gives nothing away early" {
   expect dusk_screen.contains("Nearly: Ivy (38 of 40), Mei (30 of 40) and Ruth (26 of 40).")
 }
 
-test "Enter lives the day, skips to dusk and goes on to the next morning" {
+test "Enter lives the day, skips to dusk, reads her page and goes on to the next morning" {
   var player = Player()
-  screen = player.press(" \r\r\r{left}")
+  screen = player.press(" \r\r\r\r{left}")
   expect screen.contains("Tuesday, day 2") and screen.contains("✿ Register")
   expect player.app.in_hand == :photograph
 }
@@ -109,9 +109,7 @@ test "a memory can be traced at dusk, and the next morning" {
 
   expect not screen.contains("Register")
 
-  player.app.sheet = none
-  player.app.wake_up()
-  screen_next_day = player.press("")
+  screen_next_day = player.press("\rg\r\rg")
   expect screen_next_day.contains("Links: Cloakroom 26, Mei 20")
   expect screen_next_day.contains("Yesterday it surfaced: wet coat 40 + Cloakroom 16")
 }
@@ -143,7 +141,47 @@ test "no caption is cut short on the way through a whole game" {
       expect not player.press("").contains("…")
     }
 
-    _ = player.press("g")
-    player.app.wake_up()
+    _ = player.press("g\r\r")
+  }
+}
+
+test "the evening's page tells the story, and what has turned up" {
+  var player = Player()
+  screen = player.press(" \r\r\r")
+  expect screen.contains("Monday evening, day 1") and screen.contains("The First Register")
+  expect screen.contains("New in your basket: a class photograph.")
+}
+
+test "the memoir's pages turn, as far as yesterday" {
+  var player = Player()
+  expect player.press("m").contains("The pages are all blank")
+  expect player.press("{left}{right}\r \r\r\r\r\r\r\r\r\rm{right}")
+    .contains("Tuesday evening, day 2")
+  expect player.press(left + left).contains("The First Register")
+}
+
+test "a long page scrolls" {
+  var player = Player()
+  follow_walkthrough(edit player.app.game, walkthrough.size - 1)
+  lay_out(edit player.app.game, walkthrough[walkthrough.size - 1])
+  player.app.looking_at = :slate
+  screen = player.press("\r\rg\r")
+  expect screen.contains("How she came to Slate") and not screen.contains("of 80 ← chalk 50")
+  expect player.press(down.repeat(40)).contains("of 80 ← chalk 50")
+}
+
+test "the help fits on one screen" {
+  var player = Player()
+  screen = player.press("?")
+  expect screen.contains("Ada Penhallow") and screen.contains("never lost")
+}
+
+test "no run of keys breaks the screen" (choices: List<u8>, is_large: Bool) {
+  var player = Player()
+  if is_large { player.session.resize((200, 60)) }
+  keys = [up, down, left, right, "\r", "\r", " ", "x", "g", "m", "?", "\x1b"]
+  for choice in choices {
+    _ = player.press(keys[choice % keys.size])
+    expect not player.wait(replay.tick_time).is_blank()
   }
 }
