@@ -8,6 +8,7 @@ import ./inks { key_line }
 import ./inspection
 import ./keepsakes
 import ./memories
+import ./pictures { picture_columns, picture_rows }
 import ./replay { Replay }
 import ./routine { Hour }
 import ./sheets
@@ -15,7 +16,6 @@ import ./tracing
 
 const least_columns = 80
 const least_rows = 24
-const side_columns = 21
 
 // This runs again after every key or timer, so the state changes only inside a handler.
 pub fn show(edit app: App) {
@@ -134,7 +134,11 @@ fn board(app: App, scene: Scene, caption: Caption) {
   })
 
   ui.row(height: :fill, gap: 1, () => {
-    ui.canvas(width: :fixed(side_columns), (edit frame) => draw_routine(edit frame, app))
+    ui.column(width: :fixed(picture_columns), gap: 1, () => {
+      ui.canvas(height: :fixed(picture_rows), (edit frame) => draw_picture(edit frame, app))
+      ui.canvas((edit frame) => draw_routine(edit frame, app))
+    })
+
     ui.canvas((edit frame) => garden_view.draw(edit frame, scene))
   })
 
@@ -144,6 +148,22 @@ fn board(app: App, scene: Scene, caption: Caption) {
   })
 
   ui.column(height: :fixed(caption_rows), () => for line in caption.lines { ui.styled_text(line) })
+}
+
+// She's back in Room Four for the rest of any hour in which it or a pupil surfaces, and at dusk.
+fn draw_picture(edit frame: Frame, app: App) {
+  playing = app.replay else return pictures.draw_place(edit frame, app.place(), false)
+  awake = playing.awake()
+  on_her_mind = playing.day.recalls[..awake.size].filter(
+    recall => playing.is_over() or recall.hour == playing.hour()
+  )
+  is_in_class =
+    on_her_mind.any(recall => recall.memory == :room_four or pictures.pupils.has(recall.memory))
+  if is_in_class and awake.has(:room_four) {
+    pictures.draw_classroom(edit frame, awake)
+  } else {
+    pictures.draw_place(edit frame, app.place(), not on_her_mind.is_empty())
+  }
 }
 
 fn draw_routine(edit frame: Frame, app: App) {

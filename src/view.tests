@@ -185,3 +185,20 @@ test "no run of keys breaks the screen" (choices: List<u8>, is_large: Bool) {
     expect not player.wait(replay.tick_time).is_blank()
   }
 }
+
+test "one box of chalk fills the classroom, a pupil at a time" {
+  var player = Player()
+  follow_walkthrough(edit player.app.game, 7)
+  expect not player.press(" \r").contains("Present")
+
+  var seen = List<Int>()
+  while not player.wait(1s).contains("All present!") {
+    screen = player.press("")
+    expect screen.contains("▸morning")
+    for count in 0..6 {
+      if screen.contains("Present: {count}") { seen.push_unique(count) }
+    }
+  }
+
+  expect seen == [0, 1, 2, 3, 4, 5]
+}
