@@ -11,6 +11,8 @@ import ./routine { Hour, Place, Weekday }
 // `evening` is the page that she has just written, and `memoir` is any day's.
 pub type Sheet = help | chain(Memory) | evening | memoir(Size)
 
+pub type Keeping = no_file | saved | failed(Text)
+
 // While there's a `replay`, the screen shows that day, though the game is at the next morning.
 pub data App {
   game: Game,
@@ -22,6 +24,8 @@ pub data App {
   is_walking: Bool = false,
   looking_at: Memory = :room_four,
   sheet: Sheet? = none,
+  keeping: Keeping = :no_file,
+  is_confirming_quit: Bool = false,
 }
 
 pub fn App.shown_day(self) -> Size {
@@ -113,6 +117,8 @@ pub fn App.open_memoir(edit self) { @sheet = :memoir(max(@shown_day() - 1, 0)) }
 pub fn App.turn_page(edit self, by: Int) {
   if @sheet is :memoir(day) and 0 <= day + by < @shown_day() { @sheet = :memoir(day + by) }
 }
+
+pub fn App.has_unsaved_days(self) -> Bool { @keeping is not :saved and @game.today() > 0 }
 
 pub fn App.begin_day(edit self) {
   lived = @game.live_day()

@@ -1,4 +1,5 @@
 // A whole game, as it stands on one morning.
+import bytes { Bytes }
 import ./day { Day, is_awake }
 import ./garden { Garden }
 import ./keepsakes { Keepsake }
@@ -15,6 +16,8 @@ pub type Game {
 }
   // Today's page is blank until the evening.
   claim every entry in @memoir.entries { entry.day < @past.size }
+
+pub Game is Bytes { is_saved = true }
 
 pub fn Game.new() -> Game {
   Game { garden: Garden.new(), memoir: Memoir.new(), past: [], plan: Plan.new() }

@@ -1,4 +1,5 @@
 // The links between her memories, and how a night changes them.
+import bytes { Bytes }
 import ./memories { Memory }
 
 pub const faintest = 10
@@ -89,6 +90,8 @@ pub type Garden { pub readonly links: List<Link> }
   claim every i in 0..@links.size {
     @links[i].a == first_links[i].a and @links[i].b == first_links[i].b
   }
+
+pub Garden is Bytes
 
 pub fn Garden.new() -> Garden { Garden { links: first_links } }
 

@@ -1,6 +1,6 @@
-// chalk
+// chalk [FILE]
 //
-// Shows a screen on the terminal until the user quits.
+// The Smell of Chalk. With a FILE, the game is kept there as it's played, and carries on from it.
 import cli
 import io
 import screen_io { ScreenIo }
@@ -8,22 +8,46 @@ import terminal
 import extra/term_ui as ui
 import ./app { App }
 import ./game { Game }
+import ./saving { SaveFile }
 import ./view
 
-// The Smell of Chalk: help an old teacher to remember her stories.
-data Options is cli.Cli {}
+// Help an old teacher to remember her stories.
+data Options {
+  file: cli.File?,  // where to keep the game; without it, nothing is saved
+}
+
+Options is cli.Cli { file as "FILE" }
 
 // How long the program has to finish after a signal such as SIGTERM.
 const time_to_stop = 5s
+const save_interval = 500ms
+
+// Esc closes a page, so it mustn't join with a quick second key as Alt.
+const screen_options = ui.Options { uses_mouse: false, uses_alt: false }
+
+type State { app: App, file: SaveFile? }
+
+fn State.new(path: Path?) -> State {
+  file = SaveFile.open(path
+    else return State { app: App { game: Game.new(), sheet: :help }, file: none })
+  sheet: app.Sheet? = if file.game.today() == 0 { :help } else { none }
+  State { app: App { game: file.game, sheet, keeping: :saved }, file }
+}
+
+// Play goes on after a failure, with a warning, and the next call tries again.
+fn State.save(edit self) {
+  edit file = @file else return
+  @app.keeping = :saved
+  file.keep(@app.game) catch e { @app.keeping = :failed("{e}") }
+}
 
 // Takes over the terminal, runs the view until it ends, and then puts the terminal back.
-fn run_on_screen(edit app: App) -> ui.Ending {
+fn run_on_screen(edit state: State) -> ui.Ending {
   (ending, received) = terminal.full_screen(time_to_stop, screen => with ScreenIo = screen.io() {
-    ui.run(
-      edit app,
-      ui.Options { uses_mouse: false, uses_alt: false },
-      (edit draft, edit provider) => with ui.View = edit provider { view.show(edit draft) },
-    )
+    ui.run(edit state, screen_options, (edit draft, edit provider) => with ui.View = edit provider {
+      view.show(edit draft.app)
+      if draft.file is not none and ui.every("save", save_interval) { draft.save() }
+    })
   })
 
   // If a signal stopped the program, it exits by that signal once main has returned.
@@ -32,13 +56,19 @@ fn run_on_screen(edit app: App) -> ui.Ending {
 }
 
 fn main() -> u8 {
-  _ = cli.read<Options>("chalk") catch e { return cli.report(e) }
-  var app = App { game: Game.new(), sheet: :help }
-  ending = run_on_screen(edit app) catch e {
+  options = cli.read<Options>("chalk") catch e { return cli.report(e) }
+  var state = State(options.file?.path()) catch e {
+    return io.report(1, "chalk: can't open the game: {e}")
+  }
+
+  ending = run_on_screen(edit state) catch e {
     return io.report(1, "chalk: can't use the terminal: {e}")
   }
 
-  // Save the user's work however it ended, but act on what they chose only after a quit.
+  if edit state.file is some(file) {
+    file.keep(state.app.game) catch e { return io.report(1, "chalk: can't save the game: {e}") }
+  }
+
   match ending {
     :quit => 0
     :interrupted => 130  // as a shell reports Ctrl-C

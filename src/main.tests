@@ -1,9 +1,11 @@
 // These tests run the real main on a fake terminal. Time is simulated, so waiting takes no time.
+import bytes
 import sockets { FakeSignals }
-import system { FakeEnv, FakeLog, FakeStdin, FakeStdout }
+import system { FakeDisk, FakeEnv, FakeLog, FakeStdin, FakeStdout }
 import unix { FakeTerminal }
 
 with Env = FakeEnv.new(),
+  Fs, Disk, FileInfo, FileControl = FakeDisk.new(),
   Log = FakeLog.new(),
   Signals = FakeSignals.new(),
   Stdin = FakeStdin { input: [], stays_open: true },
@@ -35,4 +37,21 @@ test "the terminal is put back after SIGTERM" {
 test "it says so if there's no terminal" {
   Terminal.attached = false
   expect main() == 1 and Log.lines.any(line => line.contains("can't use the terminal"))
+}
+
+test "a game that can't be saved says so, on the screen and at the end" {
+  run_as_written()
+  Env.arguments = ["ada"]
+  Fs.files["ada"] = bytes.encode(Game.new())
+  Fs.free_bytes = 0
+  Stdin.after(1s, "\r \r")
+  Stdin.after(3s, "qy")
+  expect main() == 1 and Stdout.out.contains("Not saved")
+  expect Log.lines.any(line => line.contains("can't save the game"))
+}
+
+test "a file that isn't a game is left alone" {
+  Env.arguments = ["ada"]
+  Fs.files["ada"] = copy "shopping list".bytes
+  expect main() == 1 and Fs.files["ada"] == "shopping list"
 }

@@ -1,4 +1,5 @@
 // Which stories she has written, and on which evening.
+import bytes { Bytes }
 import ./memories { Memory }
 
 pub data Entry { day: Size, moment: Memory }
@@ -6,9 +7,12 @@ pub data Entry { day: Size, moment: Memory }
 pub type Memoir { pub readonly entries: List<Entry> = [] }
   // It holds only moments, and none of them twice.
   claim every entry in @entries { entry.moment.kind == :moment }
+  // allow(slow-guard): there are twelve moments, so a longer list is refused within thirteen passes.
   claim every i, a in @entries {
     every j, b in @entries { i == j or a.moment != b.moment }
   }
+
+pub Memoir is Bytes
 
 pub fn Memoir.new() -> Memoir { Memoir {} }
 

@@ -1,4 +1,5 @@
 // What the player leaves around one day, and the cues that she gets from it.
+import bytes { Bytes }
 import ./keepsakes { Keepsake, Pull }
 import ./memories { Memory }
 import ./routine { Hour, Place, Weekday }
@@ -10,9 +11,12 @@ pub data Placing { hour: Hour, keepsake: Keepsake }
 pub type Plan { pub readonly placings: List<Placing> = [] }
   claim @placings.size <= keepsakes_a_day
   // A place holds one keepsake, and a keepsake is in one place.
+  // allow(slow-guard): the claim above leaves three at most.
   claim every i, a in @placings {
     every j, b in @placings { i == j or (a.hour != b.hour and a.keepsake != b.keepsake) }
   }
+
+pub Plan is Bytes
 
 pub fn Plan.new() -> Plan { Plan {} }
 

@@ -28,6 +28,13 @@ pub fn show(edit app: App, sheet: Sheet) {
         )
       })
 
+      if app.keeping is :no_file {
+        ui.label(
+          "This game won't be saved. To keep one, start it with a file's name.",
+          style: inks.muted,
+        )
+      }
+
       key_line([("Enter", "go to her"), ("q", "quit")])
     }
     :chain(memory) => {

@@ -42,7 +42,27 @@ pub fn show(edit app: App) {
 
   if app.sheet is none and ui.is_pressed(:char('m')) { app.open_memoir() }
   if app.sheet is none and ui.is_pressed(:char('?')) { app.sheet = :help }
-  if ui.is_pressed(:char('q')) { ui.quit() }
+  if ui.is_pressed(:char('q')) {
+    if app.has_unsaved_days() { app.is_confirming_quit = true } else { ui.quit() }
+  }
+
+  if app.is_confirming_quit { confirm_quit(edit app) }
+}
+
+fn confirm_quit(edit app: App) {
+  ui.dialog("quit", "Leave her?", gap: 1, () => {
+    ui.text("This game isn't saved, so it ends here.")
+    if app.keeping is :no_file {
+      ui.text("To keep the next one, start it with a file's name.")
+    }
+
+    if ui.is_pressed(:char('y'), help: "leave") { ui.quit() }
+    if ui.is_pressed(:char('n'), help: "stay") or ui.is_pressed(:escape) {
+      app.is_confirming_quit = false
+    }
+
+    ui.key_help()
+  })
 }
 
 fn planning(edit app: App) {
@@ -127,9 +147,10 @@ fn walking(edit app: App) {
 
 // Her day on the left, the garden beside it, and a caption below.
 fn board(app: App, scene: Scene, caption: Caption) {
-  ui.row(() => {
+  ui.row(gap: 1, () => {
     ui.label("{app.weekday().label}, day {app.shown_day() + 1}", style: inks.strong)
-    ui.spacer()
+    warning = if app.keeping is :failed(reason) { "Not saved: {reason}" } else { "" }
+    ui.label(warning, style: inks.warning, align: :center, width: :fill)
     ui.label("✿ {scene.told.size} of {memories.moments.size} stories", style: inks.blossom)
   })
 

@@ -202,3 +202,11 @@ test "one box of chalk fills the classroom, a pupil at a time" {
 
   expect seen == [0, 1, 2, 3, 4, 5]
 }
+
+test "q asks first if days would be lost" {
+  var player = Player()
+  expect player.press("\rq").contains("This game isn't saved")
+  expect not player.press("n").contains("This game isn't saved") and not player.session.has_quit()
+  _ = player.press("qy")
+  expect player.session.has_quit()
+}

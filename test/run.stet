@@ -34,7 +34,7 @@ fn main() {
   wait_for(terminal, edit screen, "Monday, day 1")
   terminal.add(" \r".bytes)
   wait_for(terminal, edit screen, "1 of 12 stories")
-  terminal.add("q".bytes)
+  terminal.add("qy".bytes)
 
   // Read to the end, since it can't end while the terminal's buffer is full.
   while tasks.limit_waits(10s, () => terminal.next()) is not none {}
