@@ -49,7 +49,7 @@ pub fn Game.take_back(edit self, hour: Hour) { @plan.take_back(hour) }
 
 // She lives the day that was planned, writes her page and sleeps. Returns what she recalled.
 pub fn Game.live_day(edit self) -> Day {
-  claim result.garden == old @garden and result.cues == (old @plan).cues((old self).weekday())
+  claim result == Day.live(old @garden, (old @plan).cues((old self).weekday()))
   claim @past == old @past + [old @plan]
 
   // Tonight's page has just the moments that surfaced today and that she hasn't told before.
