@@ -4,6 +4,8 @@
 - **Does "each once" mean once on a page, or once in the whole memoir?** The stricter reading is
   built: a moment is written on the first evening after it surfaces, and never again. So that she
   still writes every evening, each page has a line or two about the day itself, which tell no memory.
+- **Should a game last between runs?** The spec doesn't speak of saving, so the program touches no
+  file unless the player names one.
 
 ## Rules that must always hold
 1. A memory surfaces only when its cues and the linked memories that are already awake give it
@@ -14,3 +16,15 @@
 4. Links that are used together grow stronger, and neglected ones grow faint.
 5. Nothing is ever erased: no memory, no link, and no story that she has written.
 6. However badly or long I've played, every missing story can still be reached.
+
+## Other rules
+- A link counts as used if both of its ends surfaced that day, whichever woke the other.
+- If several memories have enough strength at once, the one with the most to spare surfaces first.
+- There's no chance in the game: the same plans always give the same days.
+- Her places follow a fixed week, and each morning starts with nothing left out.
+- The game goes on after the last story, and there's no way to lose.
+- A day is settled when it begins, so quitting during its replay keeps it, and its page.
+- Only the latest day can be traced, and not after a restart.
+- The file is saved within half a second of a change. If that fails, play goes on with a warning.
+- A copy of the game won't save over days that another copy has saved, or over any other file.
+- q asks first if there are days that aren't saved. Ctrl-C doesn't ask.
