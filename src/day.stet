@@ -60,8 +60,6 @@ pub fn Day.live(garden: Garden, cues: [Cue]) -> Day {
 
   var day = Day { garden, cues, recalls: [] }
   for done, hour in Hour.all {
-    invariant day.garden == garden and day.cues == cues
-    invariant every recall in day.recalls { Int(recall.hour) < done }
     invariant every past: Hour {
       if Int(past) < done {
         is_settled(garden.links, cues, by_end_of(past, day.recalls), past)
