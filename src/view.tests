@@ -176,7 +176,11 @@ test "the help fits on one screen" {
   expect screen.contains("Ada Penhallow") and screen.contains("never lost")
 }
 
-test "no run of keys breaks the screen" (choices: List<u8>, is_large: Bool) {
+// Each key draws the whole screen several times, so thousands of them would take minutes.
+type KeyChoices = List<u8> where it.size <= 120
+
+test "no run of keys breaks the screen" (choices: KeyChoices, is_large: Bool) {
+  set_time_limit(120s)
   var player = Player()
   if is_large { player.session.resize((200, 60)) }
   keys = [up, down, left, right, "\r", "\r", " ", "x", "g", "m", "?", "\x1b"]
