@@ -34,6 +34,8 @@ pub fn Game.has_found(self, keepsake: Keepsake) -> Bool {
 
 // Returns the keepsakes that the player has, in the order that they turned up.
 pub fn Game.basket(self) -> List<Keepsake> {
+  claim every keepsake: Keepsake { result.has(keepsake) == @has_found(keepsake) }
+
   Keepsake.all.filter(keepsake => keepsake.found_after is none)
     + @memoir.entries.flat_map(entry => keepsakes.found_by(entry.moment))
 }
@@ -41,11 +43,19 @@ pub fn Game.basket(self) -> List<Keepsake> {
 // Returns false if that would be too many for one day.
 pub fn Game.leave(edit self, hour: Hour, keepsake: Keepsake) -> Bool {
   require @has_found(keepsake)
+  claim result == not (old @plan).is_full_for(hour, keepsake)
+  claim if result { @plan.adds_to(old @plan, hour, keepsake) } else { @plan == old @plan }
+  claim @garden == old @garden and @memoir == old @memoir and @past == old @past
 
   @plan.leave(hour, keepsake)
 }
 
-pub fn Game.take_back(edit self, hour: Hour) { @plan.take_back(hour) }
+pub fn Game.take_back(edit self, hour: Hour) {
+  claim @plan.takes_from(old @plan, hour)
+  claim @garden == old @garden and @memoir == old @memoir and @past == old @past
+
+  @plan.take_back(hour)
+}
 
 // She lives the day that was planned, writes her page and sleeps. Returns what she recalled.
 pub fn Game.live_day(edit self) -> Day {

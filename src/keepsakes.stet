@@ -25,6 +25,8 @@ pub table Keepsake | label: Str     | phrase: Str                | sense: Sense 
 }
 
 pub fn found_by(story: Memory) -> List<Keepsake> {
+  claim every keepsake: Keepsake { result.has(keepsake) == (keepsake.found_after == story) }
+
   Keepsake.all.filter(keepsake => keepsake.found_after == story)
 }
 

@@ -21,13 +21,42 @@ pub Plan is Bytes
 pub fn Plan.new() -> Plan { Plan {} }
 
 pub fn Plan.keepsake_at(self, hour: Hour) -> Keepsake? {
+  claim every keepsake: Keepsake {
+    (result == keepsake) == @placings.has(Placing { hour, keepsake })
+  }
+
   @placings.first_where(placing => placing.hour == hour)?.keepsake
+}
+
+// Three other things are already out, in other places.
+pub spec fn Plan.is_full_for(self, hour: Hour, keepsake: Keepsake) -> Bool {
+  @placings.count(other => other.hour != hour and other.keepsake != keepsake) == 3
+}
+
+// This is `before` with the keepsake in that place, and all that it doesn't displace still out.
+pub spec fn Plan.adds_to(self, before: Plan, hour: Hour, keepsake: Keepsake) -> Bool {
+  every placing: Placing {
+    @placings.has(placing)
+      == if placing.hour == hour or placing.keepsake == keepsake {
+        placing == Placing { hour, keepsake }
+      } else {
+        before.placings.has(placing)
+      }
+  }
+}
+
+// This is `before` with that place empty, and all the rest still out.
+pub spec fn Plan.takes_from(self, before: Plan, hour: Hour) -> Bool {
+  every placing: Placing {
+    @placings.has(placing) == (before.placings.has(placing) and placing.hour != hour)
+  }
 }
 
 // Leaves a keepsake in place of whatever is there, and moves it if it's somewhere else. Returns
 // false if that would be too many for one day.
 pub fn Plan.leave(edit self, hour: Hour, keepsake: Keepsake) -> Bool {
-  claim if result { @placings.has(Placing { hour, keepsake }) } else { self == old self }
+  claim result == not (old self).is_full_for(hour, keepsake)
+  claim if result { @adds_to(old self, hour, keepsake) } else { self == old self }
 
   others = @placings.filter(placing => placing.hour != hour and placing.keepsake != keepsake)
   if others.size >= keepsakes_a_day { return false }
@@ -35,7 +64,11 @@ pub fn Plan.leave(edit self, hour: Hour, keepsake: Keepsake) -> Bool {
   true
 }
 
-pub fn Plan.take_back(edit self, hour: Hour) { @placings.retain(placing => placing.hour != hour) }
+pub fn Plan.take_back(edit self, hour: Hour) {
+  claim @takes_from(old self, hour)
+
+  @placings.retain(placing => placing.hour != hour)
+}
 
 pub type Noticed = keepsake(Keepsake) | feature(Place)
 
