@@ -1,7 +1,7 @@
 // A whole game, as it stands on one morning.
 import bytes { Bytes }
 import ./day { Day, is_awake }
-import ./garden { Garden }
+import ./garden { Garden, overnight }
 import ./keepsakes { Keepsake }
 import ./memoir { Entry, Memoir }
 import ./plan { Plan }
@@ -60,7 +60,7 @@ pub fn Game.take_back(edit self, hour: Hour) {
 // She lives the day that was planned, writes her page and sleeps. Returns what she recalled.
 pub fn Game.live_day(edit self) -> Day {
   claim result == Day.live(old @garden, (old @plan).cues((old self).weekday()))
-  claim @past == old @past + [old @plan]
+  claim @past == old @past + [old @plan] and @plan.placings.is_empty()
 
   // Tonight's page has just the moments that surfaced today and that she hasn't told before.
   claim every entry: Entry {
@@ -72,6 +72,14 @@ pub fn Game.live_day(edit self) -> Day {
     } else {
       @memoir.entries.has(entry) == (old @memoir.entries).has(entry)
     }
+  }
+
+  // Exactly one night passes.
+  claim every i, before in old @garden.links {
+    @garden.links[i].strength == overnight(
+      before.strength,
+      is_awake(result.recalls, before.a) and is_awake(result.recalls, before.b),
+    )
   }
 
   // A link that was used is stronger by morning, and any other is fainter, until it's at a limit.

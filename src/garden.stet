@@ -95,15 +95,17 @@ pub Garden is Bytes
 
 pub fn Garden.new() -> Garden { Garden { links: first_links } }
 
+// What a link's strength is by morning. The numbers are README.md's, and are written out so that a
+// slip in the constants above can't change the claims too.
+pub spec fn overnight(strength: Int, was_used: Bool) -> Int {
+  if was_used { min(strength + 10, 50) } else { max(strength - 2, 10) }
+}
+
 // Passes a night, after a day on which she recalled these memories.
 pub fn Garden.sleep(edit self, recalled: [Memory]) {
   claim every i, before in old @links {
     @links[i].strength
-      == if recalled.has(before.a) and recalled.has(before.b) {
-        min(before.strength + growth, strongest)
-      } else {
-        max(before.strength - fading, faintest)
-      }
+      == overnight(before.strength, recalled.has(before.a) and recalled.has(before.b))
   }
 
   @links = @links.map(each => {
