@@ -4,7 +4,7 @@ import ./day { Day, is_awake }
 import ./garden { Garden, overnight }
 import ./keepsakes { Keepsake }
 import ./memoir { Entry, Memoir }
-import ./plan { Plan }
+import ./plan { Cue, Plan }
 import ./routine { Hour, Weekday }
 
 // `past` has the plan of each day that she has lived, and `plan` is today's.
@@ -61,6 +61,11 @@ pub fn Game.take_back(edit self, hour: Hour) {
 pub fn Game.live_day(edit self) -> Day {
   claim result == Day.live(old @garden, (old @plan).cues((old self).weekday()))
   claim @past == old @past + [old @plan] and @plan.placings.is_empty()
+
+  // She notices just what was left out, and the places of that day of the week.
+  claim every cue: Cue {
+    result.cues.has(cue) == (old @plan).gives(Weekday.all[old @past.size % 7], cue)
+  }
 
   // Tonight's page has just the moments that surfaced today and that she hasn't told before.
   claim every entry: Entry {

@@ -77,17 +77,73 @@ pub data Cue { hour: Hour, noticed: Noticed, memory: Memory, pull: Pull }
 
 // Returns what a keepsake stirs in this place, which is half as much if the place doesn't suit it.
 pub fn pulls_in(place: Place, keepsake: Keepsake) -> List<(Memory, Pull)> {
+  claim every given: (Memory, Pull) {
+    result.has(given) == pulls(keepsake, place, given.0, given.1)
+  }
+
+  claim every i, a in result {
+    every j, b in result { i == j or a.0 != b.0 }
+  }
+
   keepsakes.stirs(keepsake).map(((memory, pull)) => {
     (memory, if place.sense == keepsake.sense { pull } else { pull / 2 })
   })
 }
 
+// The keepsake gives the memory this pull there: all that it has if the place suits it, or else
+// half.
+spec fn pulls(keepsake: Keepsake, place: Place, memory: Memory, pull: Int) -> Bool {
+  any stirred in keepsakes.stirs(keepsake) {
+    stirred.0 == memory and stirred.1 == if place.sense == keepsake.sense { pull } else { 2 * pull }
+  }
+}
+
+// The cue comes from the place that she's in at that hour, or from the thing that was left there.
+pub spec fn Plan.gives(self, weekday: Weekday, cue: Cue) -> Bool {
+  place = weekday.places[Int(cue.hour)]
+  match cue.noticed {
+    :feature(of) => of == place and cue.memory == place.stirs and cue.pull == place.pull
+    :keepsake(keepsake) => @placings.has(Placing { hour: cue.hour, keepsake })
+      and pulls(keepsake, place, cue.memory, cue.pull)
+  }
+}
+
+// Nothing stirs the same memory twice in an hour.
+pub spec fn has_no_repeats(cues: [Cue]) -> Bool {
+  every i, a in cues {
+    every j, b in cues {
+      i == j or a.hour != b.hour or a.noticed != b.noticed or a.memory != b.memory
+    }
+  }
+}
+
 pub fn Plan.cues(self, weekday: Weekday) -> List<Cue> {
+  claim every cue: Cue { result.has(cue) == @gives(weekday, cue) }
+  claim has_no_repeats(result)
+
   var cues = List<Cue>()
-  for hour in Hour.all {
+  for done, hour in Hour.all {
+    invariant every cue: Cue {
+      cues.has(cue) == (Int(cue.hour) < done and @gives(weekday, cue))
+    }
+
+    invariant has_no_repeats(cues)
+
     place = weekday.place(hour)
     if @keepsake_at(hour) is some(keepsake) {
-      for (memory, pull) in pulls_in(place, keepsake) {
+      spec earlier = cues
+      stirred = pulls_in(place, keepsake)
+      for at, (memory, pull) in stirred {
+        invariant every cue: Cue {
+          cues.has(cue)
+            == (earlier.has(cue)
+              or (cue.hour == hour
+                and cue.noticed == :keepsake(keepsake)
+                and stirred[..at].has((cue.memory, cue.pull))))
+        }
+
+        invariant has_no_repeats(cues)
+
         cues.push(Cue { hour, noticed: :keepsake(keepsake), memory, pull })
       }
     }
