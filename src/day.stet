@@ -16,6 +16,10 @@ pub spec fn is_awake(awake: [Recall], memory: Memory) -> Bool {
   awake.any(recall => recall.memory == memory)
 }
 
+spec fn joins(link: Link, one: Memory, other: Memory) -> Bool {
+  (link.a == one and link.b == other) or (link.b == one and link.a == other)
+}
+
 spec fn leads_to(link: Link, awake: [Recall], memory: Memory) -> Bool {
   (link.a == memory and is_awake(awake, link.b)) or (link.b == memory and is_awake(awake, link.a))
 }
@@ -111,24 +115,64 @@ pub fn Day.position(self, memory: Memory) -> Size? {
 
 pub fn Day.recalled(self) -> List<Memory> { @recalls.map(recall => recall.memory) }
 
+// The share is one of that hour's cues, or the whole strength of a link to a memory that's awake.
+spec fn is_share(
+  links: [Link],
+  cues: [Cue],
+  awake: [Recall],
+  memory: Memory,
+  hour: Hour,
+  share: Share,
+) -> Bool {
+  match share.source {
+    :noticed(noticed) => any cue in cues {
+      cue.hour == hour
+        and cue.memory == memory
+        and cue.noticed == noticed
+        and cue.pull == share.amount
+    }
+    :memory(other) => is_awake(awake, other)
+      and any link in links { joins(link, memory, other) and link.strength == share.amount }
+  }
+}
+
+// These are all the shares that the memory had and no others, and they add up to its strength.
+pub spec fn Day.is_account(
+  self,
+  awake: [Recall],
+  memory: Memory,
+  hour: Hour,
+  shares: [Share],
+) -> Bool {
+  (every share: Share {
+    shares.has(share) == is_share(@garden.links, @cues, awake, memory, hour, share)
+  }) and shares.sum(share => share.amount) == strength(@garden.links, @cues, awake, memory, hour)
+}
+
 // Returns where a memory's strength came from in this hour, once `surfaced` memories were awake.
 pub fn Day.shares(self, memory: Memory, hour: Hour, surfaced: Size) -> List<Share> {
   require surfaced <= @recalls.size
   claim result.sum(share => share.amount)
     == strength(@garden.links, @cues, @recalls[..surfaced], memory, hour)
-  claim every share in result {
-    if share.source is :memory(other) { is_awake(@recalls[..surfaced], other) }
-  }
+  claim @is_account(@recalls[..surfaced], memory, hour, result)
 
   var shares = List<Share>()
-  for cue in @cues {
+  for done, cue in @cues {
+    invariant every share: Share {
+      shares.has(share) == is_share([], @cues[..done], [], memory, hour, share)
+    }
+
     if cue.hour == hour and cue.memory == memory {
       shares.push(Share { source: :noticed(cue.noticed), amount: cue.pull })
     }
   }
 
   awake = @recalls[..surfaced]
-  for link in @garden.links {
+  for done, link in @garden.links {
+    invariant every share: Share {
+      shares.has(share) == is_share(@garden.links[..done], @cues, awake, memory, hour, share)
+    }
+
     if link.other_end(memory) is some(other) and awake.any(recall => recall.memory == other) {
       shares.push(Share { source: :memory(other), amount: link.strength })
     }

@@ -1,22 +1,39 @@
 // Explains why a memory surfaced, or how near it came.
-import ./day { Day, Share, is_awake, total }
+import ./day { Day, Recall, Share, is_awake, total }
 import ./memories { Memory }
 import ./routine { Hour }
 
 // A memory, and all the strength that it had at one point in the day.
 pub data Step { memory: Memory, hour: Hour, shares: List<Share> }
 
-pub fn Step.total(self) -> Int { total(@shares) }
+pub fn Step.total(self) -> Int {
+  claim result == @shares.sum(share => share.amount)
+
+  total(@shares)
+}
+
+spec fn Step.is_fed_by(self, other: Memory) -> Bool {
+  any share in @shares { share.source == :memory(other) }
+}
 
 // Returns the memories that gave this one strength.
 pub fn Step.feeders(self) -> List<Memory> {
+  claim every other: Memory { result.has(other) == @is_fed_by(other) }
+
   @shares.filter_map(share => if share.source is :memory(other) { other } else { none })
+}
+
+// The step has the memory that surfaced at this position, its hour, and the shares that woke it.
+spec fn is_step_at(lived: Day, position: Int, step: Step) -> Bool {
+  0 <= position < lived.recalls.size
+    and lived.recalls[position] == Recall { memory: step.memory, hour: step.hour }
+    and lived.is_account(lived.recalls[..position], step.memory, step.hour, step.shares)
 }
 
 // Returns what woke the memory at this position in the day.
 pub fn step_at(lived: Day, position: Size) -> Step {
   require position < lived.recalls.size
-  claim result.memory == lived.recalls[position].memory
+  claim is_step_at(lived, position, result)
   claim result.shares.sum(share => share.amount) >= result.memory.need
   claim every other in result.feeders() { is_awake(lived.recalls[..position], other) }
 
