@@ -42,18 +42,75 @@ pub fn step_at(lived: Day, position: Size) -> Step {
   Step { memory: recall.memory, hour: recall.hour, shares }
 }
 
+// Each step is one that really woke its memory.
+spec fn are_real(lived: Day, steps: [Step]) -> Bool {
+  every step in steps {
+    any position in 0..lived.recalls.size { is_step_at(lived, position, step) }
+  }
+}
+
+// Any memory that a step leans on has a step above it, or else is one of `unread`.
+spec fn has_no_gaps(steps: [Step], unread: [Recall]) -> Bool {
+  every i, step in steps {
+    every other: Memory {
+      if step.is_fed_by(other) {
+        is_awake(unread, other) or any above in steps[..i] { above.memory == other }
+      }
+    }
+  }
+}
+
+// Each step is for the memory itself or feeds a later step, and no memory has two.
+spec fn has_no_extras(steps: [Step], memory: Memory) -> Bool {
+  every i, step in steps {
+    (step.memory == memory or any later in steps[i + 1..] { later.is_fed_by(step.memory) })
+      and every later in steps[i + 1..] { later.memory != step.memory }
+  }
+}
+
 // Returns every step that led to this memory, from the first cue to the memory itself. It's empty
 // if the memory didn't surface.
 pub fn chain(lived: Day, memory: Memory) -> List<Step> {
+  claim if is_awake(lived.recalls, memory) {
+    result.last()?.memory == memory
+  } else {
+    result.is_empty()
+  }
+
+  claim are_real(lived, result) and has_no_gaps(result, []) and has_no_extras(result, memory)
+
+  // It goes all the way back to things that she noticed.
+  claim if result.first() is some(first) {
+    not first.shares.is_empty() and every share in first.shares { share.source is :noticed(_) }
+  }
+
   var wanted = Set.of([memory]), steps = List<Step>()
   for position, recall in reverse lived.recalls {
+    invariant every other: Memory {
+      wanted.has(other) == (other == memory or any step in steps { step.is_fed_by(other) })
+    }
+
+    invariant if is_awake(lived.recalls[position..], memory) {
+      steps.last()?.memory == memory
+    } else {
+      steps.is_empty()
+    }
+
+    invariant every step in steps {
+      not is_awake(lived.recalls[..position], step.memory) and not step.shares.is_empty()
+    }
+
+    invariant are_real(lived, steps)
+    invariant has_no_gaps(steps, lived.recalls[..position])
+    invariant has_no_extras(steps, memory)
+
     if not wanted.has(recall.memory) { continue }
     step = step_at(lived, position)
     wanted.extend(step.feeders())
-    steps.push(step)
+    steps.insert(0, step)
   }
 
-  steps.reversed()
+  steps
 }
 
 // For a memory that didn't surface, returns the end of the hour in which it was strongest.
