@@ -25,7 +25,13 @@ spec fn leads_to(link: Link, awake: [Recall], memory: Memory) -> Bool {
 }
 
 // What a memory's cues and its linked memories give it together.
-spec fn strength(links: [Link], cues: [Cue], awake: [Recall], memory: Memory, hour: Hour) -> Int {
+pub spec fn strength(
+  links: [Link],
+  cues: [Cue],
+  awake: [Recall],
+  memory: Memory,
+  hour: Hour,
+) -> Int {
   cues.sum(cue => if cue.hour == hour and cue.memory == memory { cue.pull } else { 0 })
     + links.sum(link => if leads_to(link, awake, memory) { link.strength } else { 0 })
 }
@@ -37,7 +43,7 @@ spec fn is_settled(links: [Link], cues: [Cue], awake: [Recall], hour: Hour) -> B
   }
 }
 
-spec fn by_end_of(hour: Hour, recalls: [Recall]) -> [Recall] {
+pub spec fn by_end_of(hour: Hour, recalls: [Recall]) -> [Recall] {
   recalls.filter(recall => Int(recall.hour) <= Int(hour))
 }
 

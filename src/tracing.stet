@@ -1,5 +1,5 @@
 // Explains why a memory surfaced, or how near it came.
-import ./day { Day, Recall, Share, is_awake, total }
+import ./day { Day, Recall, Share, by_end_of, is_awake, strength, total }
 import ./memories { Memory }
 import ./routine { Hour }
 
@@ -115,10 +115,33 @@ pub fn chain(lived: Day, memory: Memory) -> List<Step> {
 
 // For a memory that didn't surface, returns the end of the hour in which it was strongest.
 pub fn nearest_miss(lived: Day, memory: Memory) -> Step {
-  tries = Hour.all.map(hour => {
-    surfaced = lived.recalls.count(recall => Int(recall.hour) <= Int(hour))
-    Step { memory, hour, shares: lived.shares(memory, hour, surfaced) }
-  })
+  claim result.memory == memory
+  claim lived.is_account(by_end_of(result.hour, lived.recalls), memory, result.hour, result.shares)
+  claim every hour: Hour {
+    strength(lived.garden.links, lived.cues, by_end_of(hour, lived.recalls), memory, hour)
+      <= result.shares.sum(share => share.amount)
+  }
 
+  tries = Hour.all.map(hour => step_at_end_of(hour, lived, memory))
   tries.max_by(step => step.total()) else panic("a day has hours")
+}
+
+fn step_at_end_of(hour: Hour, lived: Day, memory: Memory) -> Step {
+  claim result.memory == memory and result.hour == hour
+  claim lived.is_account(by_end_of(hour, lived.recalls), memory, hour, result.shares)
+
+  surfaced = lived.recalls.count(recall => Int(recall.hour) <= Int(hour))
+  proof earlier_hours_come_first(lived.recalls, hour)
+  Step { memory, hour, shares: lived.shares(memory, hour, surfaced) }
+}
+
+proof fn earlier_hours_come_first(recalls: [Recall], hour: Hour) {
+  require every i in 1..recalls.size { Int(recalls[i - 1].hour) <= Int(recalls[i].hour) }
+  claim by_end_of(hour, recalls)
+    == recalls[..recalls.count(recall => Int(recall.hour) <= Int(hour))]
+  claim if recalls.last() is some(last) and Int(last.hour) <= Int(hour) {
+    by_end_of(hour, recalls) == recalls
+  }
+
+  if recalls.size > 0 { earlier_hours_come_first(recalls[..recalls.size - 1], hour) }
 }
