@@ -58,9 +58,12 @@ pub type Day {
     strength(@garden.links, @cues, @recalls[..i], recall.memory, recall.hour) >= recall.memory.need
   }
   claim every i, recall in @recalls { not is_awake(@recalls[..i], recall.memory) }
+  claim @recalls.size <= Memory.all.size
   claim every i in 1..@recalls.size { Int(@recalls[i - 1].hour) <= Int(@recalls[i].hour) }
 
 pub fn Day.live(garden: Garden, cues: [Cue]) -> Day {
+  claim terminates
+  claim never panics
   claim result.garden == garden and result.cues == cues
 
   // Whatever has enough strength surfaces before the hour is out.
@@ -91,7 +94,13 @@ fn Day.spend(edit self, hour: Hour) {
     if Int(past) < Int(hour) { by_end_of(past, @recalls) == by_end_of(past, old @recalls) }
   }
 
-  while @next_to_surface(hour) is some(memory) { @recalls.push(Recall { memory, hour }) }
+  while @next_to_surface(hour) is some(memory) {
+    decreases Memory.all.size - @recalls.size
+
+    @recalls.push(Recall { memory, hour })
+    proof pigeonhole_in_range(@recalls, recall => Int(recall.memory), 0, Memory.all.size)
+  }
+
   prove by_end_of(hour, @recalls) == @recalls
 }
 

@@ -59,6 +59,8 @@ pub fn Game.take_back(edit self, hour: Hour) {
 
 // She lives the day that was planned, writes her page and sleeps. Returns what she recalled.
 pub fn Game.live_day(edit self) -> Day {
+  claim terminates
+  claim never panics
   claim result == Day.live(old @garden, (old @plan).cues((old self).weekday()))
   claim @past == old @past + [old @plan] and @plan.placings.is_empty()
 
