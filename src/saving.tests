@@ -42,3 +42,14 @@ test "failing disks and power cuts never lose a day that was saved" {
   Disk.restart(Sim.below(9))
   expect SaveFile.open("ada").game.today() >= saved_days
 }
+
+// The first release wrote this, after the walkthrough and with the handbell left out at noon.
+const two_weeks: [u8] = embed "golden/two_weeks.save"
+
+test "a game that the first release saved still opens" {
+  var game = Game.new()
+  follow_walkthrough(edit game)
+  _ = game.leave(:noon, :handbell)
+  Fs.files["ada"] = copy two_weeks
+  expect SaveFile.open("ada").game == game
+}
