@@ -71,7 +71,7 @@ pub fn Day.live(garden: Garden, cues: [Cue]) -> Day {
     is_settled(garden.links, cues, by_end_of(hour, result.recalls), hour)
   }
 
-  var day = Day { garden, cues, recalls: [] }
+  var day = Day { garden: copy garden, cues, recalls: [] }
   for done, hour in Hour.all {
     invariant every past: Hour {
       if Int(past) < done {

@@ -2,6 +2,7 @@
 import bytes { Bytes }
 import ./day { Day, is_awake }
 import ./garden { Garden, overnight }
+import ./history { Mind }
 import ./keepsakes { Keepsake }
 import ./memoir { Entry, Memoir }
 import ./plan { Cue, Plan }
@@ -16,8 +17,31 @@ pub type Game {
 }
   // Today's page is blank until the evening.
   claim every entry in @memoir.entries { entry.day < @past.size }
+  // The days' plans decide the garden and the memoir, and used only keepsakes that had turned up.
+  claim Mind.new().after(@past) == Mind { garden: @garden, memoir: @memoir }
+  claim @memoir.allows(@plan)
 
-pub Game is Bytes { is_saved = true }
+// What a file says that a game is, before that has been checked.
+pub data SavedGame { garden: Garden, memoir: Memoir, past: List<Plan>, plan: Plan }
+
+pub SavedGame is Bytes { is_saved = true }
+
+pub Game is StandIn {
+  fn stand_in(self) -> SavedGame {
+    SavedGame { garden: @garden, memoir: @memoir, past: @past, plan: @plan }
+  }
+
+  // Lives every day again, and refuses a game that doesn't come out as it was saved.
+  fn from_stand_in(take saved: SavedGame) -> Game? {
+    claim terminates
+    claim never panics
+    claim every game: Game { (result == game) == (game.stand_in() == old saved) }
+
+    SavedGame { garden, memoir, past, plan } = take saved
+    if Mind.new().relive(past) != Mind { garden, memoir } or not memoir.allows(plan) { return none }
+    Game { garden, memoir, past, plan }
+  }
+}
 
 pub fn Game.new() -> Game {
   Game { garden: Garden.new(), memoir: Memoir.new(), past: [], plan: Plan.new() }
@@ -27,14 +51,9 @@ pub fn Game.today(self) -> Size { @past.size }
 
 pub fn Game.weekday(self) -> Weekday { Weekday.of_day(@today()) }
 
-pub fn Game.has_found(self, keepsake: Keepsake) -> Bool {
-  story = keepsake.found_after else return true
-  @memoir.tells(story)
-}
-
 // Returns the keepsakes that the player has, in the order that they turned up.
 pub fn Game.basket(self) -> List<Keepsake> {
-  claim every keepsake: Keepsake { result.has(keepsake) == @has_found(keepsake) }
+  claim every keepsake: Keepsake { result.has(keepsake) == @memoir.has_turned_up(keepsake) }
 
   Keepsake.all.filter(keepsake => keepsake.found_after is none)
     + @memoir.entries.flat_map(entry => keepsakes.found_by(entry.moment))
@@ -42,7 +61,7 @@ pub fn Game.basket(self) -> List<Keepsake> {
 
 // Returns false if that would be too many for one day.
 pub fn Game.leave(edit self, hour: Hour, keepsake: Keepsake) -> Bool {
-  require @has_found(keepsake)
+  require @memoir.has_turned_up(keepsake)
   claim result == not (old @plan).is_full_for(hour, keepsake)
   claim if result { @plan.adds_to(old @plan, hour, keepsake) } else { @plan == old @plan }
   claim @garden == old @garden and @memoir == old @memoir and @past == old @past

@@ -1,6 +1,8 @@
 // Which stories she has written, and on which evening.
 import bytes { Bytes }
+import ./keepsakes { Keepsake }
 import ./memories { Memory }
+import ./plan { Plan }
 
 pub data Entry { day: Size, moment: Memory }
 
@@ -17,6 +19,15 @@ pub Memoir is Bytes
 pub fn Memoir.new() -> Memoir { Memoir {} }
 
 pub fn Memoir.tells(self, moment: Memory) -> Bool { @entries.any(entry => entry.moment == moment) }
+
+pub fn Memoir.has_turned_up(self, keepsake: Keepsake) -> Bool {
+  story = keepsake.found_after else return true
+  @tells(story)
+}
+
+pub fn Memoir.allows(self, plan: Plan) -> Bool {
+  plan.placings.all(placing => @has_turned_up(placing.keepsake))
+}
 
 pub fn Memoir.page(self, day: Size) -> List<Memory> {
   claim every moment: Memory { result.has(moment) == @entries.has(Entry { day, moment }) }

@@ -35,7 +35,8 @@ pub fn SaveFile.keep(edit self, game: Game) {
   if game == @game { return }
 
   io.update(@path, contents => {
-    if contents is some(saved) {
+    // Decoding lives every day again, so that's skipped if the file is as this program left it.
+    if contents is some(saved) and saved != bytes.encode(@game) {
       found = bytes.try_decode<Game>(saved) else fail Problem.changed_elsewhere
       if found.past != game.past.first_items(found.past.size) { fail Problem.changed_elsewhere }
     }

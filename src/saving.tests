@@ -1,5 +1,6 @@
 import sim
 import system { FakeDisk }
+import ./memoir { Memoir }
 import ./playing { follow_walkthrough, play_anyhow }
 import ./routine { Hour }
 
@@ -52,4 +53,54 @@ test "a game that the first release saved still opens" {
   _ = game.leave(:noon, :handbell)
   Fs.files["ada"] = copy two_weeks
   expect SaveFile.open("ada").game == game
+  expect bytes.encode(game) == two_weeks
+}
+
+type Forgery =
+  | story_not_recalled
+  | story_moved
+  | story_erased
+  | extra_night
+  | day_dropped
+  | day_replanned
+  | unfound_keepsake_today
+  | keepsake_used_too_soon
+
+fn two_days() -> Game {
+  var game = Game.new()
+  _ = game.live_day()
+  _ = game.leave(:afternoon, :chalk)
+  _ = game.live_day()
+  expect game.memoir.page(1) == [:register]
+  game
+}
+
+// Returns a well-formed file for those days, with one thing in it that play couldn't have done.
+fn forged(forgery: Forgery) -> List<u8> {
+  var saved = two_days().stand_in()
+  match forgery {
+    :story_not_recalled => saved.memoir.write(1, [:waltz])
+    :story_moved => {
+      saved.memoir = Memoir.new()
+      saved.memoir.write(0, [:register])
+    }
+    :story_erased => saved.memoir = Memoir.new()
+    :extra_night => saved.garden.sleep([])
+    :day_dropped => _ = saved.past.pop()
+    :day_replanned => saved.past[1].take_back(:afternoon)
+    :unfound_keepsake_today => _ = saved.plan.leave(:noon, :handbell)
+    // It wakes nothing that day, so the garden and the memoir still agree with the plans.
+    :keepsake_used_too_soon => _ = saved.past[0].leave(:noon, :photograph)
+  }
+
+  bytes.encode(saved)
+}
+
+test "a game that couldn't have been played is neither opened nor saved over" {
+  var file = SaveFile.open("ada")
+  contents = forged(each(Forgery.all))
+  Fs.files["ada"] = contents
+  expect SaveFile.open("ada") fails Problem.not_a_game
+  expect file.keep(two_days()) fails Problem.changed_elsewhere
+  expect Fs.files["ada"] == contents
 }

@@ -1,0 +1,63 @@
+// Works out her garden and her memoir from nothing but the days' plans.
+import ./day { Day }
+import ./garden { Garden }
+import ./memoir { Memoir }
+import ./plan { Plan }
+import ./routine { Weekday }
+
+// All that she carries from one day to the next.
+pub data Mind { garden: Garden, memoir: Memoir }
+
+pub fn Mind.new() -> Mind { Mind { garden: Garden.new(), memoir: Memoir.new() } }
+
+// Returns her mind on the morning after this day, or none if the plan has a keepsake that hasn't
+// turned up.
+pub fn Mind.after_day(self, day: Size, plan: Plan) -> Mind? {
+  claim terminates
+  claim never panics
+  claim (result is not none) == @memoir.allows(plan)
+  claim if result is some(next) {
+    every entry in next.memoir.entries { entry.day == day or @memoir.entries.has(entry) }
+  }
+
+  if not @memoir.allows(plan) { return none }
+  recalled = Day.live(@garden, plan.cues(Weekday.of_day(day))).recalled()
+  var next = copy self
+  next.memoir.write(day, recalled)
+  next.garden.sleep(recalled)
+  next
+}
+
+// Her mind after these days, of which the first is a Monday.
+pub spec fn Mind.after(self, plans: [Plan]) -> Mind? {
+  claim if result is some(mind) {
+    every entry in mind.memoir.entries { entry.day < plans.size or @memoir.entries.has(entry) }
+  }
+
+  last = plans.last() else return self
+  day = try Size.of(plans.size - 1)
+  (try @after(plans[..day])).after_day(day, last)
+}
+
+pub fn Mind.relive(self, plans: [Plan]) -> Mind? {
+  claim result == @after(plans)
+
+  var mind = copy self
+  for day, plan in plans {
+    invariant @after(plans[..day]) == mind
+
+    proof an_impossible_day_spoils_the_rest(self, plans, day + 1)
+    mind = try mind.after_day(day, plan)
+  }
+
+  mind
+}
+
+proof fn an_impossible_day_spoils_the_rest(start: Mind, plans: [Plan], days: Int) {
+  require 0 <= days <= plans.size
+  claim if start.after(plans[..days]) is none { start.after(plans) is none }
+
+  if days < plans.size {
+    an_impossible_day_spoils_the_rest(start, plans[..plans.size - 1], days)
+  }
+}
