@@ -61,3 +61,13 @@ proof fn an_impossible_day_spoils_the_rest(start: Mind, plans: [Plan], days: Int
     an_impossible_day_spoils_the_rest(start, plans[..plans.size - 1], days)
   }
 }
+
+pub proof fn later_days_keep_every_story(plans: [Plan], days: Int) {
+  require 0 <= days <= plans.size
+  claim if Mind.new().after(plans[..days]) is some(earlier)
+      and Mind.new().after(plans) is some(later) {
+    every entry in earlier.memoir.entries { later.memoir.entries.has(entry) }
+  }
+
+  if days < plans.size { later_days_keep_every_story(plans[..plans.size - 1], days) }
+}

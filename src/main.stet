@@ -11,6 +11,9 @@ import ./game { Game }
 import ./saving { SaveFile }
 import ./view
 
+// Nothing is written but a new file, or a save that `keep` has checked.
+claim never uses files except [files.read, io.save_new, SaveFile.keep]
+
 // Help an old teacher to remember her stories.
 data Options {
   file: cli.File?,  // where to keep the game; without it, nothing is saved

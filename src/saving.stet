@@ -2,6 +2,7 @@
 import bytes
 import io
 import ./game { Game }
+import ./history
 
 pub type Problem = not_a_game | changed_elsewhere
 
@@ -30,19 +31,49 @@ pub fn SaveFile.open(path: Path) -> SaveFile {
 }
 
 // Saves any change, unless that would erase a day that another copy of the program has saved.
-// The days' plans decide the garden and the memoir, so comparing them is enough.
 pub fn SaveFile.keep(edit self, game: Game) {
+  claim @game == if succeeds { game } else { old @game }
+  claim if succeeds and game != old @game { io.update returned _ }
+  claim never uses files except [io.update]
+
   if game == @game { return }
 
-  io.update(@path, contents => {
-    // Decoding lives every day again, so that's skipped if the file is as this program left it.
-    if contents is some(saved) and saved != bytes.encode(@game) {
-      found = bytes.try_decode<Game>(saved) else fail Problem.changed_elsewhere
-      if found.past != game.past.first_items(found.past.size) { fail Problem.changed_elsewhere }
+  io.update(@path, contents => replacement(contents, @game, game))
+  @game = game
+}
+
+// Returns the bytes to put in place of a file's contents. `expected` is what it probably holds.
+fn replacement(contents: [u8]?, expected: Game, game: Game) -> List<u8> {
+  claim if succeeds { result == bytes.encode(game) }
+
+  // It replaces an earlier morning of this same game, and nothing else.
+  claim if contents is none { succeeds }
+  claim if contents is some(saved) and bytes.try_decode<Game>(saved) is some(found) {
+    succeeds == found.past.is_prefix_of(game.past)
+  }
+
+  claim if contents is some(saved)
+      and saved != bytes.encode(expected)
+      and bytes.try_decode<Game>(saved) is none {
+    fails
+  }
+
+  // No story that was saved is lost, or moved to another evening.
+  claim if succeeds and contents is some(saved) and bytes.try_decode<Game>(saved) is some(found) {
+    every entry in found.memoir.entries { game.memoir.entries.has(entry) }
+  }
+
+  if contents is some(saved) {
+    // Decoding lives every day again, so that's skipped if the file is as expected.
+    found = if saved == bytes.encode(expected) {
+      expected
+    } else {
+      bytes.try_decode<Game>(saved) else fail Problem.changed_elsewhere
     }
 
-    bytes.encode(game)
-  })
+    if found.past != game.past.first_items(found.past.size) { fail Problem.changed_elsewhere }
+    proof history.later_days_keep_every_story(game.past, found.past.size)
+  }
 
-  @game = game
+  bytes.encode(game)
 }

@@ -104,3 +104,12 @@ test "a game that couldn't have been played is neither opened nor saved over" {
   expect file.keep(two_days()) fails Problem.changed_elsewhere
   expect Fs.files["ada"] == contents
 }
+
+test "a copy that's behind, or has played another day, doesn't save over the other's days" {
+  var ahead = SaveFile.open("ada"), behind = SaveFile.open("ada"), game = Game.new()
+  ahead.keep(two_days())
+  for _ in 0..each(1..=3) { _ = game.live_day() }
+  expect behind.keep(game) fails Problem.changed_elsewhere
+  expect ahead.keep(game) fails Problem.changed_elsewhere
+  expect SaveFile.open("ada").game == two_days()
+}
