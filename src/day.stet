@@ -37,7 +37,7 @@ pub spec fn strength(
 }
 
 // Every memory that's still asleep has too little strength.
-spec fn is_settled(links: [Link], cues: [Cue], awake: [Recall], hour: Hour) -> Bool {
+pub spec fn is_settled(links: [Link], cues: [Cue], awake: [Recall], hour: Hour) -> Bool {
   every memory: Memory {
     is_awake(awake, memory) or strength(links, cues, awake, memory, hour) < memory.need
   }

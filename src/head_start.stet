@@ -1,0 +1,77 @@
+// Proves that tending the garden never does harm: stronger links never wake fewer memories.
+import ./day { Day, Recall, by_end_of, is_awake, is_settled, strength }
+import ./garden { Garden, Link }
+import ./memories { Memory }
+import ./plan { Cue }
+import ./routine { Hour }
+
+// They're the same links, and none of `strong` is fainter.
+pub spec fn is_as_strong(strong: [Link], weak: [Link]) -> Bool {
+  strong.size == weak.size and every i, link in weak {
+    strong[i].a == link.a and strong[i].b == link.b and strong[i].strength >= link.strength
+  }
+}
+
+// Given the same cues, whatever surfaces in one garden does in a stronger one, and no later.
+pub proof fn stronger_links_wake_no_fewer(strong: Garden, weak: Garden, cues: [Cue]) {
+  require is_as_strong(strong.links, weak.links)
+  claim if Day.live(strong, cues) returns better and Day.live(weak, cues) returns worse {
+    every recall in worse.recalls {
+      is_awake(by_end_of(recall.hour, better.recalls), recall.memory)
+    }
+  }
+
+  if Day.live(strong, cues) returns better and Day.live(weak, cues) returns worse {
+    keeps_up(better, worse, worse.recalls.size)
+  }
+}
+
+// By induction on the worse day's first `count` memories. The better day has all that woke the next
+// one, so it can't settle with that one asleep.
+proof fn keeps_up(better: Day, worse: Day, count: Int) {
+  require is_as_strong(better.garden.links, worse.garden.links) and better.cues == worse.cues
+  require every hour: Hour {
+    is_settled(better.garden.links, better.cues, by_end_of(hour, better.recalls), hour)
+  }
+
+  require 0 <= count <= worse.recalls.size
+  claim every recall in worse.recalls[..count] {
+    is_awake(by_end_of(recall.hour, better.recalls), recall.memory)
+  }
+
+  if count > 0 {
+    keeps_up(better, worse, count - 1)
+    next = worse.recalls[count - 1]
+    fewer = worse.recalls[..count - 1]
+    more = by_end_of(next.hour, better.recalls)
+    prove every i in 0..count { Int(worse.recalls[i].hour) <= Int(next.hour) }
+    prove every memory: Memory {
+      if is_awake(fewer, memory) { is_awake(more, memory) }
+    }
+
+    gives_no_less(better.garden.links, worse.garden.links, worse.cues, more, fewer, next)
+    prove is_settled(better.garden.links, better.cues, more, next.hour)
+    prove is_awake(more, next.memory)
+  }
+}
+
+proof fn gives_no_less(
+  strong: [Link],
+  weak: [Link],
+  cues: [Cue],
+  more: [Recall],
+  fewer: [Recall],
+  next: Recall,
+) {
+  require is_as_strong(strong, weak)
+  require every memory: Memory {
+    if is_awake(fewer, memory) { is_awake(more, memory) }
+  }
+
+  claim strength(strong, cues, more, next.memory, next.hour)
+    >= strength(weak, cues, fewer, next.memory, next.hour)
+
+  if weak.size > 0 {
+    gives_no_less(strong[..weak.size - 1], weak[..weak.size - 1], cues, more, fewer, next)
+  }
+}
