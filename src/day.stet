@@ -128,7 +128,11 @@ pub fn Day.position(self, memory: Memory) -> Size? {
   @recalls.find_where(recall => recall.memory == memory)
 }
 
-pub fn Day.recalled(self) -> List<Memory> { @recalls.map(recall => recall.memory) }
+pub fn Day.recalled(self) -> List<Memory> {
+  claim every memory: Memory { result.has(memory) == is_awake(@recalls, memory) }
+
+  @recalls.map(recall => recall.memory)
+}
 
 // The share is one of that hour's cues, or the whole strength of a link to a memory that's awake.
 spec fn is_share(

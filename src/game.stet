@@ -47,6 +47,8 @@ pub fn Game.new() -> Game {
   Game { garden: Garden.new(), memoir: Memoir.new(), past: [], plan: Plan.new() }
 }
 
+pub spec fn Game.mind(self) -> Mind { Mind { garden: @garden, memoir: @memoir } }
+
 pub fn Game.today(self) -> Size { @past.size }
 
 pub fn Game.weekday(self) -> Weekday { Weekday.of_day(@today()) }
@@ -82,6 +84,7 @@ pub fn Game.live_day(edit self) -> Day {
   claim never panics
   claim result == Day.live(old @garden, (old @plan).cues((old self).weekday()))
   claim @past == old @past + [old @plan] and @plan.placings.is_empty()
+  claim (old self).mind().after_day(old @past.size, old @plan) == @mind()
 
   // She notices just what was left out, and the places of that day of the week.
   claim every cue: Cue {

@@ -1,14 +1,45 @@
 // Proves that tending the garden never does harm: stronger links never wake fewer memories.
 import ./day { Day, Recall, by_end_of, is_awake, is_settled, strength }
 import ./garden { Garden, Link }
+import ./history { Mind }
 import ./memories { Memory }
-import ./plan { Cue }
-import ./routine { Hour }
+import ./plan { Cue, Plan }
+import ./routine { Hour, Weekday }
 
 // They're the same links, and none of `strong` is fainter.
 pub spec fn is_as_strong(strong: [Link], weak: [Link]) -> Bool {
   strong.size == weak.size and every i, link in weak {
     strong[i].a == link.a and strong[i].b == link.b and strong[i].strength >= link.strength
+  }
+}
+
+pub spec fn is_no_worse(better: Mind, worse: Mind) -> Bool {
+  is_as_strong(better.garden.links, worse.garden.links) and every moment: Memory {
+    if worse.memoir.tells(moment) { better.memoir.tells(moment) }
+  }
+}
+
+// The same plan, on the same day of the week, never costs the better mind its lead.
+pub proof fn a_day_keeps_the_lead(
+  better: Mind,
+  better_day: Size,
+  worse: Mind,
+  worse_day: Size,
+  plan: Plan,
+) {
+  require is_no_worse(better, worse) and better_day % 7 == worse_day % 7
+  claim if better.after_day(better_day, plan) is some(ahead)
+      and worse.after_day(worse_day, plan) is some(behind) {
+    is_no_worse(ahead, behind)
+  }
+
+  if plan.cues(Weekday.of_day(worse_day)) returns cues {
+    stronger_links_wake_no_fewer(better.garden, worse.garden, cues)
+    if Day.live(better.garden, cues) returns more and Day.live(worse.garden, cues) returns fewer {
+      prove every memory: Memory {
+        if is_awake(fewer.recalls, memory) { is_awake(more.recalls, memory) }
+      }
+    }
   }
 }
 

@@ -1,7 +1,8 @@
 // Works out her garden and her memoir from nothing but the days' plans.
-import ./day { Day }
-import ./garden { Garden }
+import ./day { Day, Recall, is_awake }
+import ./garden { Garden, overnight }
 import ./memoir { Memoir }
+import ./memories { Memory }
 import ./plan { Plan }
 import ./routine { Weekday }
 
@@ -9,6 +10,18 @@ import ./routine { Weekday }
 pub data Mind { garden: Garden, memoir: Memoir }
 
 pub fn Mind.new() -> Mind { Mind { garden: Garden.new(), memoir: Memoir.new() } }
+
+// This is what an evening and a night make of `before`, after a day with these recalls.
+pub spec fn Mind.follows(self, before: Mind, recalls: [Recall]) -> Bool {
+  (every i, link in before.garden.links {
+    @garden.links[i].strength
+      == overnight(link.strength, is_awake(recalls, link.a) and is_awake(recalls, link.b))
+  })
+    and every memory: Memory {
+      @memoir.tells(memory)
+        == (before.memoir.tells(memory) or (memory.kind == :moment and is_awake(recalls, memory)))
+    }
+}
 
 // Returns her mind on the morning after this day, or none if the plan has a keepsake that hasn't
 // turned up.
@@ -18,6 +31,10 @@ pub fn Mind.after_day(self, day: Size, plan: Plan) -> Mind? {
   claim (result is not none) == @memoir.allows(plan)
   claim if result is some(next) {
     every entry in next.memoir.entries { entry.day == day or @memoir.entries.has(entry) }
+  }
+
+  claim if result is some(next) {
+    next.follows(self, Day.live(@garden, plan.cues(Weekday.of_day(day))).recalls)
   }
 
   if not @memoir.allows(plan) { return none }
@@ -53,7 +70,7 @@ pub fn Mind.relive(self, plans: [Plan]) -> Mind? {
   mind
 }
 
-proof fn an_impossible_day_spoils_the_rest(start: Mind, plans: [Plan], days: Int) {
+pub proof fn an_impossible_day_spoils_the_rest(start: Mind, plans: [Plan], days: Int) {
   require 0 <= days <= plans.size
   claim if start.after(plans[..days]) is none { start.after(plans) is none }
 

@@ -35,7 +35,17 @@ pub fn Memoir.page(self, day: Size) -> List<Memory> {
   @entries.filter(entry => entry.day == day).map(entry => entry.moment)
 }
 
-pub fn Memoir.is_complete(self) -> Bool { memories.moments.all(moment => @tells(moment)) }
+pub spec fn Memoir.tells_all(self) -> Bool {
+  every memory: Memory {
+    if memory.kind == :moment { @tells(memory) }
+  }
+}
+
+pub fn Memoir.is_complete(self) -> Bool {
+  claim result == @tells_all()
+
+  memories.moments.all(moment => @tells(moment))
+}
 
 // Adds the recalled moments that she hasn't told before, in the order that they came to her.
 pub fn Memoir.write(edit self, day: Size, recalled: [Memory]) {
@@ -46,6 +56,11 @@ pub fn Memoir.write(edit self, day: Size, recalled: [Memory]) {
           and entry.moment.kind == :moment
           and recalled.has(entry.moment)
           and not (old self).tells(entry.moment)))
+  }
+
+  claim every memory: Memory {
+    @tells(memory)
+      == ((old self).tells(memory) or (memory.kind == :moment and recalled.has(memory)))
   }
 
   for memory in recalled {

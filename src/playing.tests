@@ -2,25 +2,8 @@
 import ./day { Day }
 import ./game { Game }
 import ./keepsakes { Keepsake }
+import ./reachability { walkthrough }
 import ./routine { Hour }
-
-// Two weeks that start on a Monday, and reach every story even from the faintest garden.
-pub const walkthrough: List<[Keepsake?; 4]> = [
-  [:chalk, :wet_coat, none, :seashell],
-  [none, :photograph, :orange, :chalk],
-  [:chalk, none, :toy_boat, :orange],
-  [:chalk, none, :coal, :orange],
-  [none, :coal, :tuning_fork, :seeds],
-  [:chalk, :tuning_fork, :record, none],
-  [none, :wet_coat, :record, :paraffin],
-  [none, :wet_coat, :record, :handbell],
-  [none, :toy_boat, :paraffin, :handbell],
-  [:pipe, none, :smoked_glass, :toy_boat],
-  [none, :smoked_glass, :seeds, :paraffin],
-  [none, :seeds, :pipe, :handbell],
-  [none, :wet_coat, :pipe, :handbell],
-  [none, :wet_coat, :pipe, :chalk],
-]
 
 pub fn lay_out(edit game: Game, keepsakes: [Keepsake?; 4]) {
   for hour in Hour.all {

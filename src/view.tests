@@ -1,7 +1,8 @@
 // A Session runs the view with no terminal.
 import ./game { Game }
 import ./memories { Memory }
-import ./playing { follow_walkthrough, lay_out, walkthrough }
+import ./playing { follow_walkthrough, lay_out }
+import ./reachability { walkthrough }
 
 const up = "\x1b[A"
 const down = "\x1b[B"
