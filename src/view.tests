@@ -8,6 +8,7 @@ const up = "\x1b[A"
 const down = "\x1b[B"
 const right = "\x1b[C"
 const left = "\x1b[D"
+const end = "\x1b[F"
 
 type Player { app: App, session: ui.Session }
 
@@ -113,6 +114,50 @@ test "a memory can be traced at dusk, and the next morning" {
   screen_next_day = player.press("\rg\r\rg")
   expect screen_next_day.contains("Links: Cloakroom 26, Mei 20")
   expect screen_next_day.contains("Yesterday it surfaced: wet coat 40 + Cloakroom 16")
+}
+
+// Spells out a step's shares, without the screen's own helpers.
+fn spelled(step: tracing.Step) -> Text {
+  step.shares
+    .map(share => match share.source {
+      :noticed(:keepsake(keepsake)) => "{keepsake.label} {share.amount}"
+      :noticed(:feature(place)) => "{place.feature} {share.amount}"
+      :memory(other) => "{other.label} {share.amount}"
+    })
+    .join(" + ")
+}
+
+// Drops the borders and the line breaks, so that a sum which wraps reads as one line.
+fn unwrapped(screen: Str) -> Text { screen.replace("│", " ").words().list().join(" ") }
+
+// Lives today's plan, and looks for each memory's whole sum in the garden and in its trace.
+fn Player.expect_every_sum(edit self) {
+  _ = @press("\r\rg")
+  lived = copy @app.last_day else panic("a day was just lived")
+  for memory in Memory.all {
+    @app.looking_at = memory
+    step = tracing.chain(lived, memory).last() else tracing.nearest_miss(lived, memory)
+    score = "{step.total()} of {memory.need}"
+    if not step.shares.is_empty() {
+      expect unwrapped(@press("")).contains("{spelled(step)} = {score}")
+    }
+
+    if lived.position(memory) is not none {
+      expect unwrapped(@press("\r{end}")).contains("{memory.label} {score} ← {spelled(step)}")
+      _ = @press("\r")
+    }
+  }
+
+  _ = @press("g\r\r")
+}
+
+test "the screen shows every number in every sum, through a whole game" {
+  set_time_limit(120s)
+  var player = Player()
+  for keepsakes in walkthrough {
+    lay_out(edit player.app.game, keepsakes)
+    player.expect_every_sum()
+  }
 }
 
 test "the arrows reach every memory" {
