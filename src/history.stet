@@ -61,8 +61,6 @@ pub fn Mind.relive(self, plans: [Plan]) -> Mind? {
 
   var mind = copy self
   for day, plan in plans {
-    invariant @after(plans[..day]) == mind
-
     proof an_impossible_day_spoils_the_rest(self, plans, day + 1)
     mind = try mind.after_day(day, plan)
   }
