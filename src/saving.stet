@@ -1,7 +1,7 @@
 // Keeps a game in a file.
 import bytes
 import io
-import ./game { Game }
+import ./game { Game, SavedGame }
 import ./history
 
 pub type Problem = not_a_game | changed_elsewhere
@@ -33,7 +33,10 @@ pub fn SaveFile.open(path: Path) -> SaveFile {
 // Saves any change, unless that would erase a day that another copy of the program has saved.
 pub fn SaveFile.keep(edit self, game: Game) {
   claim @game == if succeeds { game } else { old @game }
-  claim if succeeds and game != old @game { io.update returned _ }
+  claim if succeeds and game != old @game {
+    io.update returned _ and replacement(game: game) returned _
+  }
+
   claim never uses files except [io.update]
 
   if game == @game { return }
@@ -64,15 +67,15 @@ fn replacement(contents: [u8]?, expected: Game, game: Game) -> List<u8> {
   }
 
   if contents is some(saved) {
-    // Decoding lives every day again, so that's skipped if the file is as expected.
-    found = if saved == bytes.encode(expected) {
-      expected
-    } else {
-      bytes.try_decode<Game>(saved) else fail Problem.changed_elsewhere
-    }
-
+    found = bytes.try_decode<SavedGame>(saved) else fail Problem.changed_elsewhere
     if found.past != game.past.first_items(found.past.size) { fail Problem.changed_elsewhere }
     proof history.later_days_keep_every_story(game.past, found.past.size)
+
+    // Living every day again is slow, and a refused save is retried twice a second. So this test
+    // comes last, and is skipped if the file is as expected.
+    if saved != bytes.encode(expected) and Game.from_stand_in(found) is none {
+      fail Problem.changed_elsewhere
+    }
   }
 
   bytes.encode(game)
