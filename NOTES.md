@@ -27,4 +27,5 @@
 - Only the latest day can be traced, and not after a restart.
 - The file is saved within half a second of a change. If that fails, play goes on with a warning.
 - A copy of the game won't save over days that another copy has saved, or over any other file.
+- A file that holds a game which couldn't have been played is refused, and left as it is.
 - q asks first if there are days that aren't saved. Ctrl-C doesn't ask.

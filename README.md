@@ -30,19 +30,38 @@ To start, press Enter to close the help, Space to leave the chalk in the kitchen
 - Most stories turn up a new keepsake.
 
 ## What's proved
-- Given a day's cues, a memory surfaces only when they and the memories before it give it enough
-  strength, and any memory that has enough surfaces within that hour. None surfaces twice in a day.
-- Each step of a trace adds up to at least what its memory needs, and names only memories that had
-  already surfaced.
-- An evening adds to the memoir just the moments that surfaced that day and hadn't been told. No
+- **Leaving things.** A day has at most three keepsakes, each in one place, no two in the same place,
+  and none that hasn't turned up. Leaving one is refused only if it would be a fourth, and moves
+  nothing else but what was in that place. Your basket has just the keepsakes that have turned up.
+- **Cues.** An hour's cues are just those of its place and of the thing left there, each once. A
+  thing has its full pull where the place suits it, and exactly half anywhere else.
+- **Surfacing.** A memory surfaces only when that hour's cues and the memories before it give it
+  enough strength, and any memory that has enough surfaces within that hour. None surfaces twice in
+  a day. Working out a day always ends, and never crashes.
+- **Tracing.** Every memory that surfaced has a chain, which begins with things that she noticed and
+  has no step missing or needless. Each step has the hour that its memory surfaced in, and just the
+  cues and links that woke it, with their real numbers. A near miss has those of its best hour.
+- **The memoir.** An evening adds just the moments that surfaced that day and hadn't been told. No
   moment is in it twice, and other days keep the stories that they had.
-- Overnight, used links grow and the others fade, by the numbers above. No link is ever removed.
-- A day has at most three keepsakes, each in one place, and no two in the same place.
+- **Nights.** Each day passes exactly one night, in which used links grow and the others fade, by the
+  numbers above. No link is ever removed. Stronger links never wake fewer memories, or wake one later.
+- **You can always finish.** From any game, at most twenty more days reach every story: wait for a
+  Monday, and follow the walkthrough in src/reachability.stet. The compiler plays that once from the
+  faintest garden and a blank memoir, and the proof shows that no game does worse.
+- **Saving.** The days' plans decide the garden and the memoir. A save is allowed only if the file is
+  missing or holds this same game, no further on, so it keeps every day and story that's there.
+
+The proofs take the tables of needs, pulls, places and links as given, and assume that memory doesn't
+run out. They stop at the game's own values, short of the screen and the disk.
+
+## What's checked as it runs
+Opening a file lives its days again, which takes about a fifteenth of a second for each year played.
+It's refused unless its garden and memoir come out as they were saved, using only keepsakes that had
+turned up. That check is proved to pass every game that could have been played, and no other.
 
 ## What's only tested
-- Turning what you left into cues, and joining a trace's steps into a chain that goes back to them.
-- That every story can still be reached. One two-week walkthrough finishes the memoir after a year
-  of neglect, and after generated play.
-- The words of each page, the screen and the keys.
-- Saving, including failing disks, power cuts, and two copies that play on one file. A file is
-  checked as it's read, and refused if it tells a moment twice or lacks a link.
+- The screen and the keys: that a key makes the move that it should, and that a trace's numbers and
+  the replay of a day are drawn as they were worked out.
+- The words of each page, including that it prints just its own evening's stories.
+- That a save reaches the disk and reads back, through failing disks and power cuts, and with two
+  copies that play on one file. A file from the first release still opens.
