@@ -18,7 +18,12 @@ pub Memoir is Bytes
 
 pub fn Memoir.new() -> Memoir { Memoir {} }
 
-pub fn Memoir.tells(self, moment: Memory) -> Bool { @entries.any(entry => entry.moment == moment) }
+pub fn Memoir.tells(self, moment: Memory) -> Bool {
+  // Other claims are written in terms of this, so a slip here would otherwise change them too.
+  claim result == any entry in @entries { entry.moment == moment }
+
+  @entries.any(entry => entry.moment == moment)
+}
 
 pub fn Memoir.has_turned_up(self, keepsake: Keepsake) -> Bool {
   story = keepsake.found_after else return true
