@@ -50,6 +50,16 @@ test "a game that can't be saved says so, on the screen and at the end" {
   expect Log.lines.any(line => line.contains("can't save the game"))
 }
 
+test "q asks first if the day that has just begun can't be saved" {
+  run_as_written()
+  Env.arguments = ["ada"]
+  Fs.files["ada"] = bytes.encode(Game.new())
+  Fs.free_bytes = 0
+  Stdin.after(1200ms, "\r \rq")
+  Stdin.after(3s, "y")
+  expect main() == 1 and Stdout.out.contains("Leave her?")
+}
+
 test "a file that isn't a game is left alone" {
   Env.arguments = ["ada"]
   Fs.files["ada"] = copy "shopping list".bytes
