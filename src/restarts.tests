@@ -1,7 +1,9 @@
 // These tests run several copies of the real main on one simulated machine.
 import bytes
 import extra/tui
-import server/scenarios { HostProcess, becomes_true, read_file_bytes, start_command }
+import server/scenarios {
+  DiskFault, HostProcess, becomes_true, read_file_bytes, set_disk_fault, start_command,
+}
 import ./game { Game }
 import ./main
 
@@ -46,5 +48,30 @@ test "of two copies that play at once, one is saved and the other is told" with 
     for each in copies { each.type_text("qy") }
     codes = [copies[0].wait_for_exit(1s), copies[1].wait_for_exit(1s)]
     expect codes == if saved_game().memoir.tells(:register) { [0, 1] } else { [1, 0] }
+  })
+}
+
+test "whenever the disk fails, q either asks first or has every day saved" with scenarios {
+  run_as_written()  // It chooses its own faults, and if a key were lost the count would be off.
+  fault = each(DiskFault.ok, :full, :error)
+  (enters_before, enters_after, pause) = (each(0, 1, 4), each(0, 1, 5), each(0s, 600ms))
+
+  // No replay has time to end by itself, so every fourth Enter begins a day.
+  days = (enters_before + enters_after).ceil_div(4)
+  scenarios.run(main.main, autostart: false, () => {
+    player = start_command("ada", has_terminal: true)
+    press(player, "\r", "Monday, day 1")
+    player.type_text("\r".repeat(enters_before))
+    scenarios.wait(600ms)
+    set_disk_fault(fault, optional: true)
+    player.type_text("\r".repeat(enters_after))
+    scenarios.wait(pause)
+
+    player.type_text("q")
+    if fault is :ok or days == enters_before.ceil_div(4) {
+      expect player.wait_for_exit(1s) == 0 and saved_game().today() == days
+    } else {
+      press(player, "", "Leave her?")
+    }
   })
 }
