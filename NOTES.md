@@ -25,7 +25,8 @@
 - The game goes on after the last story, and there's no way to lose.
 - A day is settled when it begins, so quitting during its replay keeps it, and its page.
 - Only the latest day can be traced, and not after a restart.
-- The file is saved within half a second of a change. If that fails, play goes on with a warning.
+- A day is saved as it begins, and any other change within half a second. If that fails, play goes
+  on with a warning.
 - A copy of the game won't save over days that another copy has saved, or over any other file.
 - A file that holds a game which couldn't have been played is refused, and left as it is.
 - q asks first if there are days that aren't saved. Ctrl-C doesn't ask.

@@ -44,12 +44,18 @@ fn State.save(edit self) {
   file.keep(@app.game) catch e { @app.keeping = :failed("{e}") }
 }
 
+// A day is saved as it begins, so that the next key, which may be q, knows whether that worked.
+fn is_time_to_save(game: Game) -> Bool {
+  is_due = ui.every("save", save_interval)
+  ui.has_changed("day", "{game.today()}") or is_due
+}
+
 // Takes over the terminal, runs the view until it ends, and then puts the terminal back.
 fn run_on_screen(edit state: State) -> ui.Ending {
   (ending, received) = terminal.full_screen(time_to_stop, screen => with ScreenIo = screen.io() {
     ui.run(edit state, screen_options, (edit draft, edit provider) => with ui.View = edit provider {
       view.show(edit draft.app)
-      if draft.file is not none and ui.every("save", save_interval) { draft.save() }
+      if draft.file is not none and is_time_to_save(draft.app.game) { draft.save() }
     })
   })
 
