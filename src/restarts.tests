@@ -75,3 +75,22 @@ test "whenever the disk fails, q either asks first or has every day saved" with 
     }
   })
 }
+
+test "play goes on while another copy is stuck in a save, and is saved after it" with scenarios {
+  run_as_written()
+  scenarios.run(main.main, autostart: false, () => {
+    stuck = start_command("ada", has_terminal: true)
+    press(stuck, "\r", "Monday, day 1")
+    player = start_command("ada", has_terminal: true)
+    press(player, "\r", "Monday, day 1")
+    set_disk_fault(:slow(20s))
+    stuck.type_text(" ")
+    scenarios.wait(1s)
+    set_disk_fault(:ok)
+
+    press(player, " \r", "Not saved")
+    press(player, "\r", "The day is over")
+    scenarios.wait(20s)
+    expect saved_game().memoir.tells(:register) and not screen(player).contains("Not saved")
+  })
+}
