@@ -14,6 +14,9 @@ import ./view
 // Nothing is written but a new file, or a save that `keep` has checked.
 claim never uses files except [files.read, io.save_new, SaveFile.keep]
 
+// No key works during a save, so it mustn't wait for another copy until the next one is due.
+claim before io.update(wait: limit) { limit < save_interval }
+
 // Help an old teacher to remember her stories.
 data Options {
   file: cli.File?,  // where to keep the game; without it, nothing is saved
