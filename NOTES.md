@@ -26,7 +26,7 @@
 - A day is settled when it begins, so quitting during its replay keeps it, and its page.
 - Only the latest day can be traced, and not after a restart.
 - A day is saved as it begins, and any other change within half a second. If that fails, play goes
-  on with a warning.
+  on with a warning. It fails if another copy takes more than a moment over its own save.
 - A copy of the game won't save over days that another copy has saved, or over any other file.
 - A file that holds a game which couldn't have been played is refused, and left as it is.
 - q asks first if there are days that aren't saved. Ctrl-C doesn't ask.

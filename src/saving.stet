@@ -4,6 +4,9 @@ import io
 import ./game { Game, SavedGame }
 import ./history
 
+// How long a save waits for another copy of the program to finish its own.
+const longest_wait = 200ms
+
 pub type Problem = not_a_game | changed_elsewhere
 
 Problem is Shown {
@@ -41,7 +44,7 @@ pub fn SaveFile.keep(edit self, game: Game) {
 
   if game == @game { return }
 
-  io.update(@path, contents => replacement(contents, @game, game))
+  io.update(@path, wait: longest_wait, contents => replacement(contents, @game, game))
   @game = game
 }
 
