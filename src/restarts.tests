@@ -37,6 +37,18 @@ test "a game carries on after a kill" with scenarios {
   })
 }
 
+test "a day that was quit during its replay can be traced after a restart" with scenarios {
+  scenarios.run(main.main, autostart: false, () => {
+    first = start_command("ada", has_terminal: true)
+    first.type_text("\r \rq")
+    expect first.wait_for_exit(1s) == 0
+
+    second = start_command("ada", has_terminal: true)
+    press(second, "g", "Yesterday it surfaced: chalk 60 = 60 of 40")
+    press(second, "\r", "How she came to Room Four")
+  })
+}
+
 test "of two copies that play at once, one is saved and the other is told" with scenarios {
   scenarios.run(main.main, autostart: false, () => {
     copies = [start_command("ada", has_terminal: true), start_command("ada", has_terminal: true)]
