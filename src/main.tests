@@ -3,6 +3,7 @@ import bytes
 import sockets { FakeSignals }
 import system { FakeDisk, FakeEnv, FakeLog, FakeStdin, FakeStdout }
 import unix { FakeTerminal }
+import ./routine { Hour }
 
 with Env = FakeEnv.new(),
   Fs, Disk, FileInfo, FileControl = FakeDisk.new(),
@@ -64,4 +65,18 @@ test "a file that isn't a game is left alone" {
   Env.arguments = ["ada"]
   Fs.files["ada"] = copy "shopping list".bytes
   expect main() == 1 and Fs.files["ada"] == "shopping list"
+}
+
+test "a restart brings back the very morning that the player left" (days: List<List<(Hour, u8)>>) {
+  run_as_written()
+  var played = State("ada")
+  for picks in days {
+    basket = played.app.game.basket()
+    for (hour, pick) in picks { _ = played.app.game.leave(hour, basket[pick % basket.size]) }
+    played.app.begin_day()
+    played.app.wake_up()
+  }
+
+  played.save()
+  expect State("ada").app == played.app
 }
