@@ -24,7 +24,7 @@
 - Her places follow a fixed week, and each morning starts with nothing left out.
 - The game goes on after the last story, and there's no way to lose.
 - A day is settled when it begins, so quitting during its replay keeps it, and its page.
-- Only the latest day can be traced, and not after a restart.
+- Only the latest day can be traced.
 - A day is saved as it begins, and any other change within half a second. If that fails, play goes
   on with a warning. It fails if another copy takes more than a moment over its own save.
 - A copy of the game won't save over days that another copy has saved, or over any other file.

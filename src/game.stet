@@ -78,6 +78,16 @@ pub fn Game.take_back(edit self, hour: Hour) {
   @plan.take_back(hour)
 }
 
+// Works out the latest day afresh, which means living all the days before it again.
+pub fn Game.last_day(self) -> Day? {
+  claim terminates
+  claim never panics
+
+  day = try Size.of(@past.size - 1)
+  morning = Mind.new().relive(@past[..day]) else panic("a game's days could all be played")
+  Day.live(morning.garden, @past[day].cues(Weekday.of_day(day)))
+}
+
 // She lives the day that was planned, writes her page and sleeps. Returns what she recalled.
 pub fn Game.live_day(edit self) -> Day {
   claim terminates
@@ -85,6 +95,9 @@ pub fn Game.live_day(edit self) -> Day {
   claim result == Day.live(old @garden, (old @plan).cues((old self).weekday()))
   claim @past == old @past + [old @plan] and @plan.placings.is_empty()
   claim (old self).mind().after_day(old @past.size, old @plan) == @mind()
+
+  // The day that's traced after a restart is this very one.
+  claim @last_day() == result
 
   // She notices just what was left out, and the places of that day of the week.
   claim every cue: Cue {

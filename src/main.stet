@@ -37,7 +37,8 @@ fn State.new(path: Path?) -> State {
   file = SaveFile.open(path
     else return State { app: App { game: Game.new(), sheet: :help }, file: none })
   sheet: app.Sheet? = if file.game.today() == 0 { :help } else { none }
-  State { app: App { game: file.game, sheet, keeping: :saved }, file }
+  last_day = file.game.last_day()
+  State { app: App { game: file.game, last_day, sheet, keeping: :saved }, file }
 }
 
 // Play goes on after a failure, with a warning, and the next call tries again.
