@@ -191,6 +191,15 @@ test "no caption is cut short on the way through a whole game" {
   }
 }
 
+test "her day names a keepsake in full" {
+  var player = Player()
+  follow_walkthrough(edit player.app.game)
+  lay_out(edit player.app.game, [none, none, :smoked_glass, none])
+  _ = player.press("\r")
+  while player.app.shown_hour() != :afternoon { _ = player.wait(1s) }
+  expect unwrapped(player.wait(4s)).contains("smoked glass.")
+}
+
 test "the evening's page tells the story, and what has turned up" {
   var player = Player()
   screen = player.press(" \r\r\r")
