@@ -1,8 +1,10 @@
 // A Session runs the view with no terminal.
 import ./game { Game }
+import ./keepsakes { Keepsake }
 import ./memories { Memory }
 import ./playing { follow_walkthrough, lay_out }
 import ./reachability { walkthrough }
+import ./routine { Weekday }
 
 const up = "\x1b[A"
 const down = "\x1b[B"
@@ -198,6 +200,29 @@ test "her day names a keepsake in full" {
   _ = player.press("\r")
   while player.app.shown_hour() != :afternoon { _ = player.wait(1s) }
   expect unwrapped(player.wait(4s)).contains("smoked glass.")
+}
+
+// Returns the text on the screen once the next line of her day has appeared, or else at dusk.
+fn Player.watch_next_line(edit self) -> Text {
+  edit playing = @app.replay else panic("there's no day to watch")
+  lines = playing.shown().size
+  while playing.shown().size == lines and not playing.is_over() { playing.tick() }
+  @press("")
+}
+
+test "no line of her day is cut short, whatever is left wherever and whenever" {
+  set_time_limit(120s)
+  var player = Player()
+  follow_walkthrough(edit player.app.game)
+  (weekday, hour, keepsake) = (each(Weekday.all), each(Hour.all), each(Keepsake.all))
+  while player.app.weekday() != weekday { _ = player.app.game.live_day() }
+  expect player.app.game.leave(hour, keepsake)
+
+  var screen = player.press("\r")
+  while not screen.contains("The day is over") {
+    expect not screen.contains("…")
+    screen = player.watch_next_line()
+  }
 }
 
 test "the evening's page tells the story, and what has turned up" {
