@@ -59,12 +59,13 @@ pub fn narration(app: App, playing: Replay) -> Caption {
   Caption { title: "Her day", lines }
 }
 
+// Each beat has one row, so a keepsake goes by its short label.
 fn narrate(app: App, playing: Replay, beat: Beat) -> Line {
   match beat {
     :arrive(hour) => {
       place = app.weekday().place(hour)
       things = if app.keepsake_at(hour) is some(keepsake) {
-        "{place.feature}, and {keepsake.phrase}"
+        "{place.feature}, and the {keepsake.label}"
       } else {
         "only {place.feature}"
       }

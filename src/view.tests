@@ -57,7 +57,7 @@ test "Space leaves a keepsake or takes it back, and a fourth is refused" {
 test "the day plays out, and gives nothing away early" {
   var player = Player()
   screen = player.press(" \r")
-  expect screen.contains("Morning in the kitchen. She notices the stove, and a box of chalk.")
+  expect screen.contains("Morning in the kitchen. She notices the stove, and the chalk.")
   expect screen.contains("? Register") and screen.contains("0 of 12") and not screen.contains("“")
 
   expect player.wait(2s).contains("Room Four  “Tall windows")
