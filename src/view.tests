@@ -240,6 +240,13 @@ test "the memoir's pages turn, as far as yesterday" {
   expect player.press(left + left).contains("The First Register")
 }
 
+test "the memoir isn't blank once her first page has been read" {
+  var player = Player()
+  expect player.press(" \r\r\r").contains("The First Register")
+  _ = player.press("\x1b")
+  expect player.press("m").contains("The First Register")
+}
+
 test "a long page scrolls" {
   var player = Player()
   follow_walkthrough(edit player.app.game, walkthrough.size - 1)
