@@ -247,6 +247,30 @@ test "the memoir isn't blank once her first page has been read" {
   expect player.press("m").contains("The First Register")
 }
 
+// The memoir opens at this page, and turns no further.
+fn Player.expect_last_page(edit self, heading: Str) {
+  expect @press("m").contains(heading) and @press(right).contains(heading)
+  _ = @press("\r")
+}
+
+test "the memoir ends with the last day that the player has seen to its end" {
+  var player = Player(), heading: Text = "The pages are all blank"
+  for day, keepsakes in walkthrough {
+    lay_out(edit player.app.game, keepsakes)
+    player.expect_last_page(heading)
+    _ = player.press("\r")
+    player.expect_last_page(heading)
+
+    heading = "evening, day {day + 1} "
+    for keys in ["\r", "g"] {
+      _ = player.press(keys)
+      player.expect_last_page(heading)
+    }
+
+    _ = player.press("g\r\r")
+  }
+}
+
 test "a long page scrolls" {
   var player = Player()
   follow_walkthrough(edit player.app.game, walkthrough.size - 1)
