@@ -111,11 +111,16 @@ pub fn App.can_trace(self) -> Bool {
   @last_day is some(lived) and lived.position(@looking_at) is not none
 }
 
-// Opens the memoir at the last evening before the day that's shown.
-pub fn App.open_memoir(edit self) { @sheet = :memoir(max(@shown_day() - 1, 0)) }
+// A day's page can be read once the player has seen that day to its end.
+pub fn App.page_count(self) -> Size {
+  if @replay is some(playing) and not playing.is_over() { @shown_day() } else { @game.today() }
+}
+
+// Opens the memoir at its last page.
+pub fn App.open_memoir(edit self) { @sheet = :memoir(max(@page_count() - 1, 0)) }
 
 pub fn App.turn_page(edit self, by: Int) {
-  if @sheet is :memoir(day) and 0 <= day + by < @shown_day() { @sheet = :memoir(day + by) }
+  if @sheet is :memoir(day) and 0 <= day + by < @page_count() { @sheet = :memoir(day + by) }
 }
 
 pub fn App.has_unsaved_days(self) -> Bool { @keeping is not :saved and @game.today() > 0 }

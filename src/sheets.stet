@@ -52,7 +52,7 @@ pub fn show(edit app: App, sheet: Sheet) {
       if ui.is_pressed(:enter) { app.wake_up() }
     }
     :memoir(day) => {
-      if day < app.shown_day() {
+      if day < app.page_count() {
         paper(heading(day), () => show_page(app.game, day))
       } else {
         paper("Her memoir", () => ui.text("The pages are all blank. She writes in the evenings."))
