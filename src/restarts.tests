@@ -106,3 +106,17 @@ test "play goes on while another copy is stuck in a save, and is saved after it"
     expect saved_game().memoir.tells(:register) and not screen(player).contains("Not saved")
   })
 }
+
+const long_path = "documents/games/the_smell_of_chalk/ada_penhallow.save"
+
+test "q says why a save has failed, and not that the saved days are lost" with scenarios {
+  run_as_written()
+  scenarios.run(main.main, autostart: false, files: [(long_path, bytes.encode(Game.new()))], () => {
+    player = start_command(long_path, has_terminal: true)
+    press(player, "\r\r\r\r\r", "Tuesday, day 2")
+    set_disk_fault(:full)
+    press(player, " ", "Not saved")
+    press(player, "q", "the disk is full")
+    expect not screen(player).contains("it ends here")
+  })
+}
