@@ -325,3 +325,12 @@ test "q asks first if days would be lost" {
   _ = player.press("qy")
   expect player.session.has_quit()
 }
+
+test "from any screen, q gives all of the reason that a save failed" {
+  var player = Player()
+  _ = player.press("\r\r\r\r" + each("", "g", "m", "?", "\r", "\r\r", "\r\r\r"))
+  folders = List.filled_by(each(1, 5, 40), i => "folder{i}:")
+  player.app.keeping = :failed("{folders.join(" ")} overflowing")
+  screen = player.press("q")
+  expect folders.all(folder => screen.contains(folder)) and screen.contains("overflowing")
+}
