@@ -118,5 +118,8 @@ test "q says why a save has failed, and not that the saved days are lost" with s
     press(player, " ", "Not saved")
     press(player, "q", "the disk is full")
     expect not screen(player).contains("it ends here")
+
+    set_disk_fault(:ok)
+    press(player, "", "Everything is saved now.")
   })
 }

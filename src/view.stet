@@ -51,9 +51,17 @@ pub fn show(edit app: App) {
 
 fn confirm_quit(edit app: App) {
   ui.dialog("quit", "Leave her?", gap: 1, () => {
-    ui.text("This game isn't saved, so it ends here.")
-    if app.keeping is :no_file {
-      ui.text("To keep the next one, start it with a file's name.")
+    match app.keeping {
+      :no_file => {
+        ui.text("This game isn't saved, so it ends here.")
+        ui.text("To keep the next one, start it with a file's name.")
+      }
+      :failed(reason) => {
+        ui.text("The latest changes aren't saved, so they'll be lost.")
+        ui.text(reason, style: inks.warning)
+      }
+      // A save has worked since the question was asked.
+      :saved => ui.text("Everything is saved now.")
     }
 
     if ui.is_pressed(:char('y'), help: "leave") { ui.quit() }
