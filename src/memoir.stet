@@ -31,6 +31,11 @@ pub fn Memoir.has_turned_up(self, keepsake: Keepsake) -> Bool {
 }
 
 pub fn Memoir.allows(self, plan: Plan) -> Bool {
+  // The claims about which games could have been played rest on this.
+  claim result == every placing in plan.placings {
+    if placing.keepsake.found_after is some(story) { @tells(story) }
+  }
+
   plan.placings.all(placing => @has_turned_up(placing.keepsake))
 }
 
