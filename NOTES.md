@@ -5,7 +5,11 @@
   built: a moment is written on the first evening after it surfaces, and never again. So that she
   still writes every evening, each page has a line or two about the day itself, which tell no memory.
 - **Should a game last between runs?** The spec doesn't speak of saving, so the program touches no
-  file unless the player names one.
+  file unless the player names one. Without one, Ctrl-C or a closed terminal loses the game unasked.
+- **Should earlier days be traceable?** Only the latest day is, so a story's chain can't be seen once
+  another day has begun. The saved plans are enough to trace any day from its page of the memoir.
+- **What if the file is deleted or replaced after the last save?** That's taken as meant: unless the
+  game has changed since, q leaves without a word, and those days are gone. It could ask instead.
 
 ## Rules that must always hold
 1. A memory surfaces only when its cues and the linked memories that are already awake give it
@@ -24,9 +28,11 @@
 - Her places follow a fixed week, and each morning starts with nothing left out.
 - The game goes on after the last story, and there's no way to lose.
 - A day is settled when it begins, so quitting during its replay keeps it, and its page.
-- Only the latest day can be traced.
+- A day's page is in the memoir from dusk.
+- The count at dusk of links that grow includes any used link that's already at its strongest.
 - A day is saved as it begins, and any other change within half a second. If that fails, play goes
   on with a warning. It fails if another copy takes more than a moment over its own save.
 - A copy of the game won't save over days that another copy has saved, or over any other file.
 - A file that holds a game which couldn't have been played is refused, and left as it is.
-- q asks first if there are days that aren't saved. Ctrl-C doesn't ask.
+- Once a day has been played, q asks first if anything couldn't be saved, and says why. Ctrl-C
+  doesn't ask.

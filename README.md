@@ -41,6 +41,7 @@ To start, press Enter to close the help, Space to leave the chalk in the kitchen
 - **Tracing.** Every memory that surfaced has a chain, which begins with things that she noticed and
   has no step missing or needless. Each step has the hour that its memory surfaced in, and just the
   cues and links that woke it, with their real numbers. A near miss has those of its best hour.
+  The latest day, as it's worked out again after a restart, is the very one that she lived.
 - **The memoir.** An evening adds just the moments that surfaced that day and hadn't been told. No
   moment is in it twice, and other days keep the stories that they had.
 - **Nights.** Each day passes exactly one night, in which used links grow and the others fade, by the
@@ -48,14 +49,14 @@ To start, press Enter to close the help, Space to leave the chalk in the kitchen
 - **You can always finish.** From any game, at most twenty more days reach every story: wait for a
   Monday, and follow the walkthrough in src/reachability.stet. The compiler plays that once from the
   faintest garden and a blank memoir, and the proof shows that no game does worse.
-- **Saving.** The days' plans decide the garden and the memoir. A save is allowed only if the file is
-  missing or holds this same game, no further on, so it keeps every day and story that's there.
+- **Saving.** The days' plans decide the garden and the memoir. The check before a save passes only
+  a missing file, or this same game no further on, whose every day and story the save would keep.
 
 The proofs take the tables of needs, pulls, places and links as given, and assume that memory doesn't
 run out. They stop at the game's own values, short of the screen and the disk.
 
 ## What's checked as it runs
-Opening a file lives its days again, which takes about a fifteenth of a second for each year played.
+Opening a file lives its days again, which takes a fraction of a second for each year played.
 It's refused unless its garden and memoir come out as they were saved, using only keepsakes that had
 turned up. That check is proved to pass every game that could have been played, and no other.
 
@@ -63,5 +64,7 @@ turned up. That check is proved to pass every game that could have been played, 
 - The screen and the keys: that a key makes the move that it should, and that a trace's numbers and
   the replay of a day are drawn as they were worked out.
 - The words of each page, including that it prints just its own evening's stories.
-- That a save reaches the disk and reads back, through failing disks and power cuts, and with two
-  copies that play on one file. A file from the first release still opens.
+- That a save is checked against what the file really holds, reaches the disk and reads back, through
+  failing disks and power cuts, and with two copies that play on one file. A file from the first
+  release still opens.
+- That q asks before losing a day, and that play goes on while another copy is stuck in a save.
