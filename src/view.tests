@@ -70,6 +70,16 @@ test "the day plays out, and gives nothing away early" {
   expect dusk_screen.contains("Nearly: Ivy (38 of 40), Mei (30 of 40) and Ruth (26 of 40).")
 }
 
+test "dusk doesn't count a link that stays as it is" {
+  var player = Player()
+  expect player.press(" \r\r")
+    .contains("She recalled 3 memories. Tonight 2 links grow and 12 fade.")
+  expect player.press("\r\r{down}{down} \r\r")
+    .contains("She recalled 4 memories. Tonight 2 links grow and 11 fade.")
+  expect player.press("\r\r\r\r")
+    .contains("She recalled 0 memories. Tonight 0 links grow and 13 fade.")
+}
+
 test "Enter lives the day, skips to dusk, reads her page and goes on to the next morning" {
   var player = Player()
   screen = player.press(" \r\r\r\r{left}")
