@@ -18,9 +18,13 @@ pub fn follow_walkthrough(edit game: Game, days: Size = walkthrough.size) {
   }
 }
 
-// Lives a day on which each number picks something from the basket.
-pub fn play_anyhow(edit game: Game, picks: [(Hour, u8)]) -> Day {
+// Each number picks something from the basket.
+pub fn lay_out_anyhow(edit game: Game, picks: [(Hour, u8)]) {
   basket = game.basket()
   for (hour, pick) in picks { _ = game.leave(hour, basket[pick % basket.size]) }
+}
+
+pub fn play_anyhow(edit game: Game, picks: [(Hour, u8)]) -> Day {
+  lay_out_anyhow(edit game, picks)
   game.live_day()
 }

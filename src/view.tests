@@ -1,8 +1,9 @@
 // A Session runs the view with no terminal.
 import ./game { Game }
+import ./garden
 import ./keepsakes { Keepsake }
 import ./memories { Memory }
-import ./playing { follow_walkthrough, lay_out }
+import ./playing { follow_walkthrough, lay_out, lay_out_anyhow }
 import ./reachability { walkthrough }
 import ./routine { Weekday }
 
@@ -78,6 +79,49 @@ test "dusk doesn't count a link that stays as it is" {
     .contains("She recalled 4 memories. Tonight 2 links grow and 11 fade.")
   expect player.press("\r\r\r\r")
     .contains("She recalled 0 memories. Tonight 0 links grow and 13 fade.")
+}
+
+// Lives today's plan, and checks what dusk said against the garden of the next morning.
+fn Player.expect_true_forecast(edit self) {
+  before = copy @app.game.garden.links
+  at_dusk = @press("\r\r")
+  _ = @press("\r\r")
+
+  changes =
+    List.filled_by(before.size, i => @app.game.garden.links[i].strength - before[i].strength)
+  (grown, faded) = (changes.count(change => change > 0), changes.count(change => change < 0))
+  grow = if grown == 1 { "1 link grows" } else { "{grown} links grow" }
+  fade = if faded == 1 { "1 fades" } else { "{faded} fade" }
+  expect at_dusk.contains("Tonight {grow} and {fade}.")
+}
+
+// Each day draws the whole screen many times.
+type SomeDays = List<List<(Hour, u8)>> where it.size <= 12
+
+test "what dusk says will grow and fade has done so by morning, in any game" (
+  good_days: u8,
+  days: SomeDays,
+) {
+  set_time_limit(120s)
+  var player = Player()
+  follow_walkthrough(edit player.app.game, good_days % (walkthrough.size + 1))
+  for picks in days {
+    lay_out_anyhow(edit player.app.game, picks)
+    player.expect_true_forecast()
+  }
+}
+
+test "dusk's count is true all the way down to the faintest garden" {
+  var player = Player()
+  while player.app.game.garden.links.any(link => link.strength > garden.faintest) {
+    player.expect_true_forecast()
+  }
+
+  // The seashell wakes the harbour and Tom, and no other link has anything left to lose.
+  while player.app.weekday() != :monday { player.expect_true_forecast() }
+  lay_out(edit player.app.game, [none, none, none, :seashell])
+  expect player.press("\r\r").contains("Tonight 1 link grows and 0 fade.")
+  expect player.press("\r\r\r\r").contains("Tonight 0 links grow and 1 fades.")
 }
 
 test "Enter lives the day, skips to dusk, reads her page and goes on to the next morning" {
