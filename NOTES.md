@@ -20,6 +20,8 @@
 4. Links that are used together grow stronger, and neglected ones grow faint.
 5. Nothing is ever erased: no memory, no link, and no story that she has written.
 6. However badly or long I've played, every missing story can still be reached.
+7. What dusk says will grow and fade is what has grown and faded by morning. A link that stays as
+   it is counts as neither.
 
 ## Other rules
 - A link counts as used if both of its ends surfaced that day, whichever woke the other.
@@ -29,7 +31,6 @@
 - The game goes on after the last story, and there's no way to lose.
 - A day is settled when it begins, so quitting during its replay keeps it, and its page.
 - A day's page is in the memoir from dusk.
-- The count at dusk of links that grow includes any used link that's already at its strongest.
 - A day is saved as it begins, and any other change within half a second. If that fails, play goes
   on with a warning. It fails if another copy takes more than a moment over its own save.
 - A copy of the game won't save over days that another copy has saved, or over any other file.

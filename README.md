@@ -63,6 +63,7 @@ turned up. That check is proved to pass every game that could have been played, 
 ## What's only tested
 - The screen and the keys: that a key makes the move that it should, and that a trace's numbers and
   the replay of a day are drawn as they were worked out.
+- That dusk's counts of the links that grow and fade match the next morning's garden.
 - The words of each page, including that it prints just its own evening's stories.
 - That a save is checked against what the file really holds, reaches the disk and reads back, through
   failing disks and power cuts, and with two copies that play on one file. A file from the first

@@ -1,6 +1,7 @@
 // The text below the garden.
 import extra/tui { Style }
 import ./app { App }
+import ./garden { Garden }
 import ./inks { Line, run }
 import ./memories { Memory }
 import ./pages { listed }
@@ -82,17 +83,20 @@ fn narrate(app: App, playing: Replay, beat: Beat) -> Line {
   }
 }
 
+// The game is already at the next morning, so this counts what the night really did.
+fn forecast(today: Garden, tomorrow: Garden) -> Text {
+  grow = tomorrow.count_stronger(today).with_noun("link grows", "links grow")
+  fade = today.count_stronger(tomorrow).with_noun("fades", "fade")
+  "Tonight {grow} and {fade}."
+}
+
 const misses_shown = 3
 
 pub fn day_summary(app: App, playing: Replay) -> Caption {
   recalled = playing.day.recalled()
-  used = playing.day.garden.links.count(link => link.is_used_by(recalled))
+  tonight = forecast(playing.day.garden, app.game.garden)
   var lines: List<Line> = [
-    [
-      run(
-        "She recalled {recalled.size.with_noun("memory", "memories")}. Tonight {used.with_noun("link grows", "links grow")}, and the rest fade a little."
-      ),
-    ],
+    [run("She recalled {recalled.size.with_noun("memory", "memories")}. {tonight}")],
   ]
 
   fresh = app.game.memoir.page(app.shown_day()).map(moment => "{moment.label}")

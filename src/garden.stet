@@ -95,6 +95,12 @@ pub Garden is Bytes
 
 pub fn Garden.new() -> Garden { Garden { links: first_links } }
 
+// Returns how many links are stronger in this garden than in the other.
+pub fn Garden.count_stronger(self, other: Garden) -> Size {
+  gains = List.filled_by(@links.size, i => @links[i].strength - other.links[i].strength)
+  gains.count(gain => gain > 0)
+}
+
 // What a link's strength is by morning. The numbers are README.md's, and are written out so that a
 // slip in the constants above can't change the claims too.
 pub spec fn overnight(strength: Int, was_used: Bool) -> Int {
