@@ -2,6 +2,7 @@
 //
 // The Smell of Chalk. With a FILE, the game is kept there as it's played, and carries on from it.
 import cli
+import file_details
 import io
 import screen_io { ScreenIo }
 import terminal
@@ -11,8 +12,15 @@ import ./game { Game }
 import ./saving { SaveFile }
 import ./view
 
-// Nothing is written but a new file, or a save that `keep` has checked.
-claim never uses files except [files.read, io.save_new, SaveFile.keep]
+// Nothing is written but a new file, or a save that `keep` has checked. Nothing is opened but an
+// ordinary file, since a read of a pipe or a device may never end.
+claim never uses files except [
+  io.exists,
+  file_details.open_regular_file,
+  io.File.read_all,
+  io.save_new,
+  SaveFile.keep,
+]
 
 // No key works during a save, so it mustn't wait for another copy until the next one is due.
 claim before io.update(wait: limit) { limit < save_interval }

@@ -67,6 +67,45 @@ test "a file that isn't a game is left alone" {
   expect main() == 1 and Fs.files["ada"] == "shopping list"
 }
 
+type Oddity = folder | pipe | device
+
+fn make(oddity: Oddity) -> Path {
+  match oddity {
+    :folder => io.make_folders("games/odd")
+    :pipe => file_details.make_pipe("games/odd", 0x1a4)
+    :device => {
+      Fs.files["/dev/odd"] = bytes.encode(Game.new())
+      return "/dev/odd"
+    }
+  }
+
+  "/here/games/odd"
+}
+
+test "whatever isn't an ordinary file is refused in one line, and nothing is written" {
+  run_as_written()
+  io.make_folders("games")
+  (oddity, is_linked) = (each(Oddity.all), each(false, true))
+  path = make(oddity)
+  if is_linked { file_details.make_symlink(path, "ada") }
+  Env.arguments = [if is_linked { "ada" } else { path.display() }]
+  changes = Fs.changes_tried
+  Stdin.after(1s, "q")
+
+  why = if oddity is :folder { "it's a folder" } else { "isn't an ordinary file" }
+  expect main() == 1 and Log.lines.size == 1 and Log.lines[0].contains(why)
+  expect Fs.changes_tried == changes and Stdout.out.is_empty()
+}
+
+test "a link to an ordinary save opens, and is saved through" {
+  run_as_written()
+  Fs.files["games/first"] = bytes.encode(Game.new())
+  file_details.make_symlink("games/first", "ada")
+  Env.arguments = ["ada"]
+  Stdin.after(1s, "\r \rq")
+  expect main() == 0 and State("games/first").app.game.today() == 1
+}
+
 test "a restart brings back the very morning that the player left" (days: List<List<(Hour, u8)>>) {
   run_as_written()
   var played = State("ada")
