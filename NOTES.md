@@ -34,6 +34,8 @@
 - A day is saved as it begins, and any other change within half a second. If that fails, play goes
   on with a warning. It fails if another copy takes more than a moment over its own save.
 - A copy of the game won't save over days that another copy has saved, or over any other file.
+- Whatever isn't an ordinary file, or a link to one, is refused at once: one line says why, the exit
+  status is 1, and nothing is written. A missing file starts a new game.
 - A file that holds a game which couldn't have been played is refused, and left as it is.
 - Once a day has been played, q asks first if anything couldn't be saved, and says why. Ctrl-C
   doesn't ask.

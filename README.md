@@ -67,5 +67,5 @@ turned up. That check is proved to pass every game that could have been played, 
 - The words of each page, including that it prints just its own evening's stories.
 - That a save is checked against what the file really holds, reaches the disk and reads back, through
   failing disks and power cuts, and with two copies that play on one file. A file from the first
-  release still opens.
+  release still opens, and a folder, a pipe or a device is refused at once.
 - That q asks before losing a day, and that play goes on while another copy is stuck in a save.

@@ -1,5 +1,6 @@
 // Keeps a game in a file.
 import bytes
+import file_details
 import io
 import ./game { Game, SavedGame }
 import ./history
@@ -7,11 +8,12 @@ import ./history
 // How long a save waits for another copy of the program to finish its own.
 const longest_wait = 200ms
 
-pub type Problem = not_a_game | changed_elsewhere
+pub type Problem = not_ordinary | not_a_game | changed_elsewhere
 
 Problem is Shown {
   fn text(self) -> LogLine {
     match self {
+      :not_ordinary => "that isn't an ordinary file"
       :not_a_game => "that file isn't a saved game"
       :changed_elsewhere => "something else has changed the file"
     }
@@ -29,7 +31,11 @@ pub fn SaveFile.open(path: Path) -> SaveFile {
     io.save_new(path, bytes.encode(Game.new())) catch io.Error { reason: :exists, .. } {}
   }
 
-  game = bytes.try_decode<Game>(io.read(path)) else fail Problem.not_a_game
+  file = file_details.open_regular_file(path) catch io.Error { reason: :not_file, .. } {
+    fail Problem.not_ordinary
+  }
+
+  game = bytes.try_decode<Game>(file.read_all()) else fail Problem.not_a_game
   SaveFile { path, game }
 }
 
