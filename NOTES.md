@@ -1,27 +1,21 @@
 # Notes
 
 ## Open questions
-- **Does "each once" mean once on a page, or once in the whole memoir?** The stricter reading is
-  built: a moment is written on the first evening after it surfaces, and never again. So that she
-  still writes every evening, each page has a line or two about the day itself, which tell no memory.
-- **Should a game last between runs?** The spec doesn't speak of saving, so the program touches no
-  file unless the player names one. Without one, Ctrl-C or a closed terminal loses the game unasked.
-- **Should earlier days be traceable?** Only the latest day is, so a story's chain can't be seen once
-  another day has begun. The saved plans are enough to trace any day from its page of the memoir.
-- **What if the file is deleted or replaced after the last save?** That's taken as meant: unless the
-  game has changed since, q leaves without a word, and those days are gone. It could ask instead.
+None.
 
 ## Rules that must always hold
 1. A memory surfaces only when its cues and the linked memories that are already awake give it
    enough strength, and it always surfaces when they do.
-2. I can trace any memory that surfaced back to things she noticed, and the numbers that I'm shown
-   are the ones that woke it.
-3. An evening's page tells only moments that she recalled that day, and no moment is told twice.
+2. I can trace any memory that surfaced on any day back to things she noticed, and the numbers that
+   I'm shown are the ones that woke it that day.
+3. An evening's page tells only moments that she recalled that day, and no moment is told twice in
+   the whole memoir.
 4. Links that are used together grow stronger, and neglected ones grow faint.
 5. Nothing is ever erased: no memory, no link, and no story that she has written.
 6. However badly or long I've played, every missing story can still be reached.
 7. What dusk says will grow and fade is what has grown and faded by morning. A link that stays as
    it is counts as neither.
+8. Looking back never changes my game or its file.
 
 ## Other rules
 - A link counts as used if both of its ends surfaced that day, whichever woke the other.
@@ -30,7 +24,19 @@
 - Her places follow a fixed week, and each morning starts with nothing left out.
 - The game goes on after the last story, and there's no way to lose.
 - A day is settled when it begins, so quitting during its replay keeps it, and its page.
-- A day's page is in the memoir from dusk.
+- A moment is written on the first evening after it surfaces. So that she still writes every evening,
+  each page has a line or two about the day itself, which tell no memory.
+- A day's page is in the memoir from dusk, and only a day that has a page can be looked back at.
+- Looking back shows that day's dusk: its name, the things left, the classroom, the stories told and
+  the keepsakes found by then, and the links before that night. All that surfaced is lit, and the
+  chain to the chosen memory glows. It says "That day" in place of "Today".
+- Nothing can be left, and no day begun, while looking back. g or Esc returns to the same page, and
+  the plan, the thing in hand, the place in the garden and any day being watched are as they were.
+- Looking back starts from the memoir (m). From the page that she has just written, Esc already
+  leads to that day's garden.
+- A game is saved only to a file that the player names. Without one, Ctrl-C or a closed terminal
+  loses it unasked.
+- A file that's deleted or replaced after the last save is taken as meant, and q doesn't ask.
 - A day is saved as it begins, and any other change within half a second. If that fails, play goes
   on with a warning. It fails if another copy takes more than a moment over its own save.
 - A copy of the game won't save over days that another copy has saved, or over any other file.
