@@ -78,14 +78,26 @@ pub fn Game.take_back(edit self, hour: Hour) {
   @plan.take_back(hour)
 }
 
-// Works out the latest day afresh, which means living all the days before it again.
+// Returns the game as it stood when that day began, by living all the days before it again.
+pub fn Game.morning_of(self, day: Size) -> Game {
+  require day < @today()
+  claim terminates
+  claim never panics
+  claim result.past == @past[..day] and result.plan == @past[day]
+
+  proof history.an_impossible_day_spoils_the_rest(Mind.new(), @past, day + 1)
+  Mind { garden, memoir } =
+    Mind.new().relive(@past[..day]) else panic("a game's days could all be played")
+  Game { garden, memoir, past: copy @past[..day], plan: @past[day] }
+}
+
+// Works out the latest day afresh.
 pub fn Game.last_day(self) -> Day? {
   claim terminates
   claim never panics
 
-  day = try Size.of(@past.size - 1)
-  morning = Mind.new().relive(@past[..day]) else panic("a game's days could all be played")
-  Day.live(morning.garden, @past[day].cues(Weekday.of_day(day)))
+  morning = @morning_of(try Size.of(@past.size - 1))
+  Day.live(morning.garden, morning.plan.cues(morning.weekday()))
 }
 
 // She lives the day that was planned, writes her page and sleeps. Returns what she recalled.
@@ -98,6 +110,10 @@ pub fn Game.live_day(edit self) -> Day {
 
   // The day that's traced after a restart is this very one.
   claim @last_day() == result
+
+  // Looking back finds this very morning, and no day changes how an earlier one is found.
+  claim @morning_of(old @past.size) == old self
+  claim every day in 0..old @past.size { @morning_of(day) == (old self).morning_of(day) }
 
   // She notices just what was left out, and the places of that day of the week.
   claim every cue: Cue {

@@ -1,4 +1,4 @@
-import ./playing { follow_walkthrough, lay_out, play_anyhow }
+import ./playing { follow_walkthrough, lay_out, lay_out_anyhow, play_anyhow }
 
 test "a story turns up a keepsake, and the next morning starts with nothing left out" {
   var game = Game.new()
@@ -33,4 +33,16 @@ test "however the game was played, every story can still be reached" (
   while game.weekday() != :monday { _ = game.live_day() }
   follow_walkthrough(edit game)
   expect game.memoir.is_complete() and game.memoir.entries.size == 12
+}
+
+test "every morning comes back as it was, however the game went on" (days: List<List<(Hour, u8)>>) {
+  var game = Game.new(), mornings = List<Game>()
+  for picks in days {
+    lay_out_anyhow(edit game, picks)
+    mornings.push(game)
+    _ = game.live_day()
+  }
+
+  _ = game.leave(:noon, :orange)
+  for day, morning in mornings { expect game.morning_of(day) == morning }
 }
