@@ -17,7 +17,8 @@ UTF-8 terminal of at least 80 by 24.
 | Space, x | Leave the thing there, or take it back |
 | Enter | Begin the day, skip to dusk, read her page, go on to the morning |
 | g | Walk the garden, for hints and numbers. Enter there traces the chain that woke a memory |
-| m, ?, q | Read the memoir, read the help, quit |
+| m | Read the memoir. On any page, g looks back at that day's garden, to walk it and trace as you could then. g or Esc returns to the page |
+| ?, q | Read the help, quit |
 
 To start, press Enter to close the help, Space to leave the chalk in the kitchen, and Enter.
 

@@ -14,6 +14,9 @@ pub type Sheet = help | chain(Memory) | evening | memoir(Size)
 pub type Keeping = no_file | saved | failed(Text)
 
 // While there's a `replay`, the screen shows that day, though the game is at the next morning.
+//
+// While there's an `earlier`, the screen shows that in place of the memoir. It's the App of some
+// day's dusk, marked `is_looking_back`, with a game of its own that's never saved.
 pub data App {
   game: Game,
   hour: Hour = :morning,
@@ -26,6 +29,8 @@ pub data App {
   sheet: Sheet? = none,
   keeping: Keeping = :no_file,
   is_confirming_quit: Bool = false,
+  earlier: Box<App>? = none,
+  is_looking_back: Bool = false,
 }
 
 pub fn App.shown_day(self) -> Size {
@@ -123,11 +128,32 @@ pub fn App.turn_page(edit self, by: Int) {
   if @sheet is :memoir(day) and 0 <= day + by < @page_count() { @sheet = :memoir(day + by) }
 }
 
+// Opens the garden as it was at that day's dusk.
+pub fn App.look_back(edit self, day: Size) {
+  require day < @game.today()
+  claim self == App { ..old self, earlier: @earlier }
+
+  var earlier = App {
+    game: @game.morning_of(day),
+    looking_at: @looking_at,
+    is_walking: true,
+    is_looking_back: true,
+  }
+
+  earlier.begin_day()
+  earlier.skip_to_dusk()
+  @earlier = Box.of(earlier)
+}
+
 pub fn App.has_unsaved_days(self) -> Bool { @keeping is not :saved and @game.today() > 0 }
 
 pub fn App.begin_day(edit self) {
   lived = @game.live_day()
   (@replay, @last_day) = (Replay(lived), lived)
+}
+
+pub fn App.skip_to_dusk(edit self) {
+  if edit @replay is some(playing) { playing.skip() }
 }
 
 pub fn App.wake_up(edit self) {

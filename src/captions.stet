@@ -16,6 +16,11 @@ pub data Caption { title: Text, lines: List<Line> }
 
 pub fn capitalized(text: Str) -> Text { text[..1].upper_ascii() + text[1..] }
 
+pub fn day_title(app: App) -> Text {
+  name = "{app.weekday().label}, day {app.shown_day() + 1}"
+  if app.is_looking_back { "Looking back at {name}" } else { name }
+}
+
 const basket_columns = 5
 
 pub fn basket(app: App) -> Caption {

@@ -22,7 +22,14 @@ pub fn caption(app: App, memory: Memory) -> Caption {
     [run("Cues:  ", inks.muted), run(cues_in_basket(app, memory))],
   ]
   if app.last_day is some(lived) {
-    when = if app.replay is none { "Yesterday" } else { "Today" }
+    when = if app.is_looking_back {
+      "That day"
+    } else if app.replay is none {
+      "Yesterday"
+    } else {
+      "Today"
+    }
+
     lines.push([run("{when} ")] + outcome(lived, memory))
   }
 

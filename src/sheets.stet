@@ -1,6 +1,7 @@
 // The pages that cover the board: the help, a traced chain and the memoir.
 import extra/term_ui as ui
 import ./app { App, Sheet }
+import ./captions
 import ./game { Game }
 import ./inks { key_line }
 import ./inspection
@@ -23,7 +24,7 @@ pub fn show(edit app: App, sheet: Sheet) {
       paper("The Smell of Chalk", () => {
         for paragraph in help { ui.text(paragraph) }
         ui.text(
-          "Press g to walk the garden, for hints and to trace a memory. Press x to take a thing back, m to read the memoir, and q to quit.",
+          "Press g to walk the garden, for hints and to trace a memory. Press x to take a thing back, m to read the memoir and look back at any day, and q to quit.",
           style: inks.muted,
         )
       })
@@ -39,7 +40,11 @@ pub fn show(edit app: App, sheet: Sheet) {
     }
     :chain(memory) => {
       lived = app.last_day else panic("a chain is opened only after a day")
-      paper("How she came to {memory.label}", () => inspection.show_chain(lived, memory))
+      title = "How she came to {memory.label}"
+      paper(
+        if app.is_looking_back { "{captions.day_title(app)}: {title}" } else { title },
+        () => inspection.show_chain(lived, memory),
+      )
       key_line([("↑↓", "scroll"), ("Enter", "back")])
     }
     :evening => {
@@ -52,13 +57,16 @@ pub fn show(edit app: App, sheet: Sheet) {
       if ui.is_pressed(:enter) { app.wake_up() }
     }
     :memoir(day) => {
+      var keys: List<(Str, Str)> = [("←→", "turn the page"), ("↑↓", "scroll"), ("Enter", "back")]
       if day < app.page_count() {
         paper(heading(day), () => show_page(app.game, day))
+        keys.insert(2, ("g", "look back at this day"))
+        if ui.is_pressed(:char('g')) { app.look_back(day) }
       } else {
         paper("Her memoir", () => ui.text("The pages are all blank. She writes in the evenings."))
       }
 
-      key_line([("←→", "turn the page"), ("↑↓", "scroll"), ("Enter", "back")])
+      key_line(keys)
       if ui.is_pressed(:left) { app.turn_page(-1) }
       if ui.is_pressed(:right) { app.turn_page(1) }
     }

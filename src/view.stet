@@ -1,7 +1,7 @@
 // What the screen shows, and what each key does.
 import extra/term_ui as ui
 import extra/tui { Frame, Style }
-import ./app { App }
+import ./app { App, Keeping }
 import ./captions { Caption, caption_rows }
 import ./garden_view { Scene, Spark }
 import ./inks { key_line }
@@ -28,14 +28,12 @@ pub fn show(edit app: App) {
         ui.text(
           "Please make the window at least {least_columns} by {least_rows}, or press q to quit."
         )
-      } else if app.sheet is some(sheet) {
-        sheets.show(edit app, sheet)
-      } else if app.is_walking {
-        walking(edit app)
-      } else if app.replay is some(playing) {
-        if playing.is_over() { dusk(edit app, playing) } else { watching(edit app, playing) }
+      } else if edit app.earlier is some(earlier) {
+        // Leaving that day's garden ends the look back, so it never comes to a morning.
+        show_day(edit earlier.value, app.keeping)
+        if not earlier.is_walking { app.earlier = none }
       } else {
-        planning(edit app)
+        show_day(edit app, app.keeping)
       }
     }),
   )
@@ -47,6 +45,20 @@ pub fn show(edit app: App) {
   }
 
   if app.is_confirming_quit { confirm_quit(edit app) }
+}
+
+// `keeping` is that of the real game, even while looking back.
+fn show_day(edit app: App, keeping: Keeping) {
+  if app.sheet is some(sheet) { return sheets.show(edit app, sheet) }
+
+  top_line(app, keeping)
+  if app.is_walking {
+    walking(edit app)
+  } else if app.replay is some(playing) {
+    if playing.is_over() { dusk(edit app, playing) } else { watching(edit app, playing) }
+  } else {
+    planning(edit app)
+  }
 }
 
 fn confirm_quit(edit app: App) {
@@ -112,10 +124,8 @@ fn watching(edit app: App, playing: Replay) {
   board(app, scene, captions.narration(app, playing))
   key_line([("Enter", "skip to dusk"), ("q", "quit")])
 
-  if edit app.replay is some(running) {
-    if ui.every("replay", replay.tick_time) { running.tick() }
-    if ui.is_pressed(:enter) { running.skip() }
-  }
+  if edit app.replay is some(running) and ui.every("replay", replay.tick_time) { running.tick() }
+  if ui.is_pressed(:enter) { app.skip_to_dusk() }
 }
 
 fn dusk(edit app: App, playing: Replay) {
@@ -138,10 +148,14 @@ fn walking(edit app: App) {
     steps = tracing.chain(lived, app.looking_at)
     scene.awake = steps.map(step => step.memory)
     scene.glowing = links.filter(link => link.is_used_by(scene.awake))
+
+    // Looking back skips dusk's own screen, which is where all that surfaced is lit.
+    if app.is_looking_back { scene.awake = lived.recalled() }
   }
 
   board(app, scene, inspection.caption(app, app.looking_at))
-  var keys: List<(Str, Str)> = [("↑↓←→", "walk"), ("g", "back"), ("q", "quit")]
+  back = if app.is_looking_back { ("g or Esc", "back to the page") } else { ("g", "back") }
+  var keys: List<(Str, Str)> = [("↑↓←→", "walk"), back, ("q", "quit")]
   if app.can_trace() { keys.insert(1, ("Enter", "trace the whole chain")) }
   key_line(keys)
 
@@ -153,15 +167,17 @@ fn walking(edit app: App) {
   if ui.is_pressed(:char('g')) or ui.is_pressed(:escape) { app.is_walking = false }
 }
 
+fn top_line(app: App, keeping: Keeping) {
+  ui.row(gap: 1, () => {
+    ui.label(captions.day_title(app), style: inks.strong)
+    warning = if keeping is :failed(reason) { "Not saved: {reason}" } else { "" }
+    ui.label(warning, style: inks.warning, align: :center, width: :fill)
+    ui.label("✿ {app.told().size} of {memories.moments.size} stories", style: inks.blossom)
+  })
+}
+
 // Her day on the left, the garden beside it, and a caption below.
 fn board(app: App, scene: Scene, caption: Caption) {
-  ui.row(gap: 1, () => {
-    ui.label("{app.weekday().label}, day {app.shown_day() + 1}", style: inks.strong)
-    warning = if app.keeping is :failed(reason) { "Not saved: {reason}" } else { "" }
-    ui.label(warning, style: inks.warning, align: :center, width: :fill)
-    ui.label("✿ {scene.told.size} of {memories.moments.size} stories", style: inks.blossom)
-  })
-
   ui.row(height: :fill, gap: 1, () => {
     ui.column(width: :fixed(picture_columns), gap: 1, () => {
       ui.canvas(height: :fixed(picture_rows), (edit frame) => draw_picture(edit frame, app))

@@ -339,6 +339,7 @@ test "the help fits on one screen" {
   var player = Player()
   screen = player.press("?")
   expect screen.contains("Ada Penhallow") and screen.contains("never lost")
+  expect unwrapped(screen).contains("look back at any day, and q to quit.")
 }
 
 // Each key draws the whole screen several times, so thousands of them would take minutes.
@@ -387,4 +388,83 @@ test "from any screen, q gives all of the reason that a save failed" {
   player.app.keeping = :failed("{folders.join(" ")} overflowing")
   screen = player.press("q")
   expect folders.all(folder => screen.contains(folder)) and screen.contains("overflowing")
+}
+
+const escape = "\x1b"
+
+// The chalk is left in the kitchen on two days, and nothing on the third. It's now day 4.
+fn after_three_days() -> Player {
+  var player = Player()
+  expect player.press(" \r\r\r\r{down}{down} \r\r\r\r\r\r\r\r").contains("Thursday, day 4")
+  player
+}
+
+test "g on a page of the memoir shows that day's garden, and Enter traces in it" {
+  var player = after_three_days()
+  expect player.press("m{left}{left}").contains("g look back at this day")
+
+  screen = player.press("g")
+  for text in [
+    "Looking back at Monday, day 1",
+    "morning   kitchen",
+    "scent chalk",
+    "Present: 1",
+    "Links: Tom 44, Ivy 24, Mei 20, Alfie 16, Ruth 16, Joseph 10, Register 24",
+    "That day it surfaced: chalk 60 = 60 of 40",
+    "g or Esc back to the page",
+  ] {
+    expect screen.contains(text)
+  }
+
+  expect player.press(up).contains("That day it fell short: Room Four 24 + Tom 14 = 38 of 40")
+  chain = unwrapped(player.press("{down}{down}{down}\r"))
+  expect chain.contains("Looking back at Monday, day 1: How she came to Register")
+  expect chain.contains(
+    "Morning Room Four 60 of 40 ← chalk 60 Register 64 of 50 ← chalk 40 + Room Four 24"
+  )
+
+  expect player.press(each("\r", escape)).contains("That day it surfaced: chalk 40 + Room Four 24")
+  expect player.press(each("g", escape)).contains("Monday evening, day 1")
+}
+
+// Returns the memories that are lit in the garden.
+fn Player.lit(edit self) -> List<Memory> {
+  frame = @session.render((edit provider) => with ui.View = edit provider { show(edit @app) })
+  runs = frame.runs()
+    .flat_map(row => row)
+    .filter(run => Style { ..run.style, reverse: false } == inks.awake)
+  Memory.all.filter(memory => runs.any(run => run.text.ends_with(" {memory.label}")))
+}
+
+test "looking back lights all that surfaced, and traces nothing else" {
+  var player = after_three_days()
+  expect player.press("mg").contains("Looking back at Wednesday, day 3") and player.lit().is_empty()
+  screen = player.press("")
+  expect not screen.contains("Enter") and player.press("\r") == screen
+
+  _ = player.press("g{left}g")
+  expect player.lit() == [:harbour, :tom, :room_four, :register]
+}
+
+test "a day that's still being watched can't be looked back at" {
+  var player = Player()
+  blank = player.press(each("m", " \rm"))
+  expect not blank.contains("look back") and player.press("g") == blank
+
+  player = after_three_days()
+  expect player.press("\rm{right}g").contains("Looking back at Wednesday, day 3")
+  expect player.press("g\r\rmg").contains("Looking back at Thursday, day 4")
+}
+
+test "a failed save is still warned of while looking back, and q asks about the real game" {
+  var player = after_three_days()
+  _ = player.press("mg")
+  player.app.keeping = :failed("no room")
+  expect player.press("").contains("Not saved: no room")
+  expect player.press("q").contains("The latest changes aren't saved")
+  expect player.press(escape).contains("Looking back at")
+
+  player.app.keeping = :saved
+  _ = player.press("q")
+  expect player.session.has_quit()
 }
