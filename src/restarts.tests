@@ -6,6 +6,7 @@ import server/scenarios {
 }
 import ./game { Game }
 import ./main
+import ./memories
 
 fn screen(process: HostProcess) -> Text {
   var pane = tui.Pane.new(80, 24, 0)
@@ -46,6 +47,79 @@ test "a day that was quit during its replay can be traced after a restart" with 
     second = start_command("ada", has_terminal: true)
     press(second, "g", "Yesterday it surfaced: chalk 60 = 60 of 40")
     press(second, "\r", "How she came to Room Four")
+  })
+}
+
+const up = "\x1b[A"
+const down = "\x1b[B"
+const right = "\x1b[C"
+const left = "\x1b[D"
+
+// The chalk is left in the kitchen on two days, and nothing on the third.
+fn play_three_days() -> HostProcess {
+  player = start_command("ada", has_terminal: true)
+  press(player, "\r \r\r\r\r{down}{down} \r\r\r\r\r\r\r\r", "Thursday, day 4")
+  player
+}
+
+test "an earlier day can be traced after a restart" with scenarios {
+  run_as_written()  // If a key were lost, it would be another game.
+  scenarios.run(main.main, autostart: false, () => {
+    first = play_three_days()
+    first.type_text("q")
+    expect first.wait_for_exit(1s) == 0
+
+    second = start_command("ada", has_terminal: true)
+    press(second, "m{left}g", "Looking back at Tuesday, day 2")
+    press(second, "{up}{left}\r", "How she came to Tom")
+    expect screen(second)
+      .replace("│", " ")
+      .words()
+      .list()
+      .join(" ")
+      .contains(
+        "Noon Harbour 40 of 40 ← the gulls 40 Afternoon Room Four 60 of 40 ← chalk 60 Tom 72 of 40 ← Room Four 50 + Harbour 22"
+      )
+  })
+}
+
+test "looking back leaves the plan and the file as they were" with scenarios {
+  run_as_written()
+  scenarios.run(main.main, autostart: false, () => {
+    player = play_three_days()
+    press(player, "{right} ", "✓orange")
+    expect becomes_true(2s, () => saved_game().plan.keepsake_at(:morning) == :orange)
+    (morning, file) = (screen(player), read_file_bytes("ada"))
+    expect morning.contains("morning   shed") and morning.contains("scent orange")
+
+    press(player, "m{left}{left}g x", "Looking back at Monday, day 1")
+    scenarios.wait(2s)
+    expect read_file_bytes("ada") == file
+    press(player, "g", "Monday evening, day 1")
+    press(player, "\r", "Thursday, day 4")
+    expect screen(player) == morning
+
+    player.type_text("q")
+    expect player.wait_for_exit(1s) == 0 and read_file_bytes("ada") == file
+  })
+}
+
+const two_weeks: [u8] = embed "golden/two_weeks.save"
+
+test "looking back shows only the stories that had been told by then" with scenarios {
+  run_as_written()
+  scenarios.run(main.main, autostart: false, files: [("ada", copy two_weeks)], () => {
+    player = start_command("ada", has_terminal: true)
+    press(player, "m{left.repeat(13)}g", "Looking back at Monday, day 1")
+    first_dusk = screen(player)
+    expect first_dusk.contains("2 of 12 stories") and not first_dusk.contains("12 of 12")
+    for moment in memories.moments {
+      mark = if moment is :register | :red_coat { "✿" } else { "?" }
+      expect first_dusk.contains("{mark} {moment.label}")
+    }
+
+    press(player, "g\r", "Monday, day 15")
+    expect screen(player).contains("12 of 12 stories")
   })
 }
 

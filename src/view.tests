@@ -1,4 +1,5 @@
 // A Session runs the view with no terminal.
+import bytes
 import ./game { Game }
 import ./garden
 import ./keepsakes { Keepsake }
@@ -467,4 +468,89 @@ test "a failed save is still warned of while looking back, and q asks about the 
   player.app.keeping = :saved
   _ = player.press("q")
   expect player.session.has_quit()
+}
+
+// Returns what the garden shows of a memory, and then its chain. It leaves out the first and last
+// rows, whose title and keys differ while looking back.
+fn Player.study(edit self, memory: Memory) -> Text {
+  if edit @app.earlier is some(earlier) {
+    earlier.looking_at = memory
+  } else {
+    @app.looking_at = memory
+  }
+
+  var screens: List<Text> = [@press("")]
+  if screens[0].contains("Enter trace") {
+    screens += [@press("\r"), @press(end)]
+    _ = @press("\r")
+  }
+
+  unwrapped(screens.flat_map(screen => copy screen.lines()[1..23]).join("\n"))
+}
+
+// Lives today's plan, and returns what looking back should show of each of these memories.
+fn Player.study_today(edit self, studied: [Memory]) -> List<Text> {
+  _ = @press("\r\rg")
+  shown = studied.map(memory => @study(memory).replace("Today", "That day"))
+  _ = @press("g\r\r")
+  shown
+}
+
+// The first release wrote this, after the walkthrough.
+const two_weeks: [u8] = embed "golden/two_weeks.save"
+
+test "every day of the first release's file looks back just as it was at dusk" {
+  set_time_limit(120s)
+  var first = Player(), dusks = List<List<Text>>()
+  for keepsakes in walkthrough {
+    lay_out(edit first.app.game, keepsakes)
+    dusks.push(first.study_today(Memory.all))
+  }
+
+  var later = Player(bytes.try_decode<Game>(two_weeks) else panic("it doesn't open"))
+  _ = later.press("m")
+  for day, dusk in reverse dusks {
+    expect later.press("g").contains("Looking back at {Weekday.of_day(day).label}, day {day + 1} ")
+    for i, memory in Memory.all {
+      expect later.study(memory) == dusk[i] and not dusk[i].contains("…")
+    }
+
+    _ = later.press("g{left}")
+  }
+}
+
+test "any day of any game looks back just as it was at dusk" (days: SomeDays, memory: Memory) {
+  set_time_limit(120s)
+  var player = Player(), dusks = List<List<Text>>()
+  for picks in days {
+    lay_out_anyhow(edit player.app.game, picks)
+    dusks.push(player.study_today([memory]))
+  }
+
+  _ = player.press("m")
+  for dusk in reverse dusks {
+    _ = player.press("g")
+    expect [player.study(memory)] == dusk
+    _ = player.press("g{left}")
+  }
+}
+
+test "no run of keys changes anything while looking back" (stage: u8, choices: KeyChoices) {
+  set_time_limit(120s)
+  var player = after_three_days()
+
+  // It starts with a plan and a thing in hand, or at some stage of the day that follows.
+  stages = ["", "g{up}", "\r", "\r\r", "\r\rg"]
+  _ = player.press("{down}{right} {right}{stages[stage % stages.size]}m{left}")
+  before = copy player.app
+  keys = [up, down, left, right, "\r", " ", "x", "\x7f", "g", "m", "?", escape]
+  for choice in choices {
+    if player.app.earlier is none { _ = player.press("g") }
+    _ = player.press(keys[choice % keys.size])
+    screen = player.wait(replay.tick_time)
+    expect App { ..player.app, earlier: none } == before
+    expect screen.contains(
+      if player.app.earlier is none { " evening, day " } else { "Looking back" }
+    )
+  }
 }
