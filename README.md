@@ -43,6 +43,9 @@ To start, press Enter to close the help, Space to leave the chalk in the kitchen
   has no step missing or needless. Each step has the hour that its memory surfaced in, and just the
   cues and links that woke it, with their real numbers. A near miss has those of its best hour.
   The latest day, as it's worked out again after a restart, is the very one that she lived.
+- **Looking back.** Any earlier morning, as it's worked out again, is the very game that began that
+  day, and the day that's opened for tracing is the one that it led to. Opening it changes nothing
+  else in your game. That the keys there change nothing is only tested.
 - **The memoir.** An evening adds just the moments that surfaced that day and hadn't been told. No
   moment is in it twice, and other days keep the stories that they had.
 - **Nights.** Each day passes exactly one night, in which used links grow and the others fade, by the
@@ -64,6 +67,8 @@ turned up. That check is proved to pass every game that could have been played, 
 ## What's only tested
 - The screen and the keys: that a key makes the move that it should, and that a trace's numbers and
   the replay of a day are drawn as they were worked out.
+- That g opens the day of the page that you're on, that it's drawn as it was at dusk, and that no key
+  there changes your game or its file.
 - That dusk's counts of the links that grow and fade match the next morning's garden.
 - The words of each page, including that it prints just its own evening's stories.
 - That a save is checked against what the file really holds, reaches the disk and reads back, through

@@ -133,6 +133,13 @@ pub fn App.look_back(edit self, day: Size) {
   require day < @game.today()
   claim self == App { ..old self, earlier: @earlier }
 
+  // What's traced there is what that morning's garden and plan gave, and no later day is in it.
+  spec morning = (old @game).morning_of(day)
+  claim @earlier is some(opened)
+    and opened.last_day == Day.live(morning.garden, morning.plan.cues(Weekday.of_day(day)))
+    and opened.replay?.day == opened.last_day
+    and opened.game.past == @game.past[..day + 1]
+
   var earlier = App {
     game: @game.morning_of(day),
     looking_at: @looking_at,

@@ -13,6 +13,7 @@ fn main() {
   var game = Game.new()
   for day in 0..365 {
     for i, left in walkthrough[day % walkthrough.size] {
+      // allow(slow-guard): it looks through twelve stories at most.
       if left is some(keepsake) { _ = game.leave(Hour.all[i], keepsake) }
     }
 
