@@ -113,3 +113,12 @@ test "a copy that's behind, or has played another day, doesn't save over the oth
   expect ahead.keep(game) fails Problem.changed_elsewhere
   expect SaveFile.open("ada").game == two_days()
 }
+
+test "a pipe that takes the file's place is neither read nor saved over" {
+  run_as_written()
+  var file = SaveFile.open("ada")
+  io.remove("ada")
+  file_details.make_pipe("ada", 0x1a4)
+  expect file.keep(two_days()) fails io.Error { reason: :not_file, .. }
+  expect io.stat("ada")?.kind == :pipe
+}
