@@ -16,6 +16,10 @@ None.
 7. What dusk says will grow and fade is what has grown and faded by morning. A link that stays as
    it is counts as neither.
 8. Looking back never changes my game or its file.
+9. The notebook tells the truth: "could come" is neither wrongly said nor missed, and "As planned"
+   is just what that plan then does.
+10. If I take the advice every morning, a new story has come by the promised day.
+11. The notebook never changes my game or its file, except that taking advice changes today's plan.
 
 ## Other rules
 - A link counts as used if both of its ends surfaced that day, whichever woke the other.
@@ -34,6 +38,19 @@ None.
   the plan, the thing in hand, the place in the garden and any day being watched are as they were.
 - Looking back starts from the memoir (m). From the page that she has just written, Esc already
   leads to that day's garden.
+- The notebook opens only while I'm planning, and "As planned" shows only on a morning's walk.
+  Neither gives a missing story's title or words, or names a keepsake that hasn't turned up.
+- A story in the notebook has the first of these that's true: told, waits for the story that turns
+  up its keepsake, could come today, could come on one of the next six days, out of reach for now.
+  A later day is judged as if nothing were left until then, with today's basket. Today's plan makes
+  no difference.
+- Going back from a page or a place in the garden that the notebook opened returns to the notebook.
+- Advice depends on the past days alone. It brings as many stories today as any plan could, or else
+  tends the links and promises a day: at most twenty days off, and no later than the soonest "could
+  come". While it's taken, that day never moves later until a story has come.
+- From a new game, advice alone finishes the book within sixteen days. With all twelve told, it says
+  that the book is done, and Enter there does nothing.
+- The notebook and its advice fit 80 by 24, and open within half a second however long the game.
 - A game is saved only to a file that the player names. Without one, Ctrl-C or a closed terminal
   loses it unasked.
 - A file that's deleted or replaced after the last save is taken as meant, and q doesn't ask.
