@@ -100,6 +100,9 @@ pub fn Game.last_day(self) -> Day? {
   Day.live(morning.garden, morning.plan.cues(morning.weekday()))
 }
 
+// Works out how today would go if it began now.
+pub fn Game.planned_day(self) -> Day { Day.live(@garden, @plan.cues(@weekday())) }
+
 // She lives the day that was planned, writes her page and sleeps. Returns what she recalled.
 pub fn Game.live_day(edit self) -> Day {
   claim terminates
@@ -107,6 +110,9 @@ pub fn Game.live_day(edit self) -> Day {
   claim result == Day.live(old @garden, (old @plan).cues((old self).weekday()))
   claim @past == old @past + [old @plan] and @plan.placings.is_empty()
   claim (old self).mind().after_day(old @past.size, old @plan) == @mind()
+
+  // The day that was shown as planned is this very one.
+  claim result == (old self).planned_day()
 
   // The day that's traced after a restart is this very one.
   claim @last_day() == result
@@ -150,7 +156,7 @@ pub fn Game.live_day(edit self) -> Day {
   }
 
   today = @today()
-  lived = Day.live(@garden, @plan.cues(@weekday()))
+  lived = @planned_day()
   recalled = lived.recalled()
   @memoir.write(today, recalled)
   @garden.sleep(recalled)

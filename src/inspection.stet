@@ -30,7 +30,11 @@ pub fn caption(app: App, memory: Memory) -> Caption {
       "Today"
     }
 
-    lines.push([run("{when} ")] + outcome(lived, memory))
+    lines.push([run("{when} ")] + outcome(lived, memory, :past))
+  }
+
+  if app.replay is none {
+    lines.push([run("As planned ")] + outcome(app.game.planned_day(), memory, :planned))
   }
 
   Caption { title: "{title}: needs {memory.need}", lines }
@@ -45,14 +49,19 @@ fn cues_in_basket(app: App, memory: Memory) -> Text {
   if cues.is_empty() { "nothing in your basket yet" } else { cues.join(", ") }
 }
 
-fn outcome(lived: Day, memory: Memory) -> Line {
+table Tense | surfaced: Str        | fell_short: Str         | unreached: Str {
+  past      | "it surfaced: "      | "it fell short: "       | "nothing reached it."
+  planned   | "it would surface: " | "it would fall short: " | "nothing would reach it."
+}
+
+fn outcome(lived: Day, memory: Memory, tense: Tense) -> Line {
   if lived.position(memory) is some(position) {
-    return [run("it surfaced: ", inks.glow), run(sum(tracing.step_at(lived, position)))]
+    return [run(tense.surfaced, inks.glow), run(sum(tracing.step_at(lived, position)))]
   }
 
   miss = tracing.nearest_miss(lived, memory)
-  if miss.shares.is_empty() { return [run("nothing reached it.")] }
-  [run("it fell short: ", inks.bud), run(sum(miss))]
+  if miss.shares.is_empty() { return [run(tense.unreached)] }
+  [run(tense.fell_short, inks.bud), run(sum(miss))]
 }
 
 // As in "Room Four 24 + Tom 14 = 38 of 40".

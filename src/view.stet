@@ -179,8 +179,10 @@ fn top_line(app: App, keeping: Keeping) {
 // Her day on the left, the garden beside it, and a caption below.
 fn board(app: App, scene: Scene, caption: Caption) {
   ui.row(height: :fill, gap: 1, () => {
-    ui.column(width: :fixed(picture_columns), gap: 1, () => {
-      ui.canvas(height: :fixed(picture_rows), (edit frame) => draw_picture(edit frame, app))
+    ui.with_size(width: :fixed(picture_columns), (_, rows) => {
+      // A tall caption takes the gap below the picture, and then its floor, but none of her day.
+      above = (rows - routine_rows).clamp(0, picture_rows + 1)
+      ui.canvas(height: :fixed(above), (edit frame) => draw_picture(edit frame, app))
       ui.canvas((edit frame) => draw_routine(edit frame, app))
     })
 
@@ -192,7 +194,11 @@ fn board(app: App, scene: Scene, caption: Caption) {
     frame.put(2, 0, " {caption.title} ", inks.strong)
   })
 
-  ui.column(height: :fixed(caption_rows), () => for line in caption.lines { ui.styled_text(line) })
+  // The empty column keeps the usual height, and the caption grows past that if its sums need to.
+  ui.row(height: :fit, () => {
+    ui.column(width: :fixed(0), height: :fixed(caption_rows), () => {})
+    ui.column(width: :fill, () => for line in caption.lines { ui.styled_text(line) })
+  })
 }
 
 // She's back in Room Four for the rest of any hour in which it or a pupil surfaces, and at dusk.
@@ -210,6 +216,8 @@ fn draw_picture(edit frame: Frame, app: App) {
     pictures.draw_place(edit frame, app.place(), not on_her_mind.is_empty())
   }
 }
+
+const routine_rows = 2 * Hour.all.size
 
 fn draw_routine(edit frame: Frame, app: App) {
   for i, hour in Hour.all {
