@@ -48,8 +48,13 @@ pub table stirs(keepsake: Keepsake) -> List<(Memory, Pull)> {
   :handbell     => [(:yard, 30), (:last_bell, 60)]
 }
 
-test "every pull can be halved, and every moment has a keepsake" {
+// Returns the keepsake that stirs this story.
+pub fn key_to(story: Memory) -> Keepsake? {
+  Keepsake.all.first_where(keepsake => stirs(keepsake).any(((memory, _)) => memory == story))
+}
+
+test "every pull can be halved, and every moment has just one keepsake" {
   pulls = Keepsake.all.flat_map(keepsake => stirs(keepsake))
   expect pulls.all(((_, pull)) => pull % 2 == 0)
-  for moment in memories.moments { expect pulls.any(((memory, _)) => memory == moment) }
+  for moment in memories.moments { expect pulls.count(((memory, _)) => memory == moment) == 1 }
 }

@@ -70,6 +70,23 @@ pub fn Plan.take_back(edit self, hour: Hour) {
   @placings.retain(placing => placing.hour != hour)
 }
 
+// Returns every way to leave things from this basket, each once.
+pub fn Plan.all_from(basket: [Keepsake]) -> List<Plan> {
+  var plans: List<Plan> = [Plan.new()]
+  for hour in Hour.all {
+    plans += plans.flat_map(plan => basket.filter_map(keepsake => plan.extended(hour, keepsake)))
+  }
+
+  plans
+}
+
+// Returns this plan with one more thing out, or none if there's no room or it would displace one.
+fn Plan.extended(self, hour: Hour, keepsake: Keepsake) -> Plan? {
+  if @placings.size == keepsakes_a_day { return none }
+  if @placings.any(other => other.hour == hour or other.keepsake == keepsake) { return none }
+  Plan { placings: @placings + [Placing { hour, keepsake }] }
+}
+
 pub type Noticed = keepsake(Keepsake) | feature(Place)
 
 // Something that she notices. It stirs `memory` only during that hour.
@@ -152,4 +169,13 @@ pub fn Plan.cues(self, weekday: Weekday) -> List<Cue> {
   }
 
   cues
+}
+
+// Returns how much that hour's cues would give one memory.
+pub fn Plan.pull_on(self, memory: Memory, weekday: Weekday, hour: Hour) -> Int {
+  place = weekday.place(hour)
+  from_place = if place.stirs == memory { place.pull } else { 0 }
+  keepsake = @keepsake_at(hour) else return from_place
+  from_place
+    + pulls_in(place, keepsake).sum(((stirred, pull)) => if stirred == memory { pull } else { 0 })
 }
