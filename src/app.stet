@@ -4,6 +4,7 @@ import ./game { Game }
 import ./garden { Garden }
 import ./keepsakes { Keepsake }
 import ./memories { Memory }
+import ./outlook { Outlook }
 import ./replay { Replay }
 import ./routine { Hour, Place, Weekday }
 
@@ -12,6 +13,9 @@ import ./routine { Hour, Place, Weekday }
 pub type Sheet = help | chain(Memory) | evening | memoir(Size)
 
 pub type Keeping = no_file | saved | failed(Text)
+
+// It's worked out as it opens, and no day can begin until it has closed.
+pub data Notebook { outlooks: List<Outlook>, chosen: Size = 0 }
 
 // While there's a `replay`, the screen shows that day, though the game is at the next morning.
 //
@@ -27,6 +31,7 @@ pub data App {
   is_walking: Bool = false,
   looking_at: Memory = :room_four,
   sheet: Sheet? = none,
+  notebook: Notebook? = none,
   keeping: Keeping = :no_file,
   is_confirming_quit: Bool = false,
   earlier: Box<App>? = none,
@@ -150,6 +155,26 @@ pub fn App.look_back(edit self, day: Size) {
   earlier.begin_day()
   earlier.skip_to_dusk()
   @earlier = Box.of(earlier)
+}
+
+pub fn App.open_notebook(edit self) {
+  @notebook = Notebook { outlooks: outlook.of_every_story(@game) }
+}
+
+pub fn App.choose_story(edit self, by: Int) {
+  edit notebook = @notebook else return
+  notebook.chosen = (notebook.chosen + by).floor_mod(notebook.outlooks.size)
+}
+
+// Opens the chosen story's page, or its place in the garden. The notebook stays open beneath it.
+pub fn App.open_story(edit self) {
+  notebook = @notebook else return
+  Outlook { story, prospect } = notebook.outlooks[notebook.chosen]
+  if prospect is :told(day) {
+    @sheet = :memoir(day)
+  } else {
+    (@looking_at, @is_walking) = (story, true)
+  }
 }
 
 pub fn App.has_unsaved_days(self) -> Bool { @keeping is not :saved and @game.today() > 0 }

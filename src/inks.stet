@@ -33,7 +33,15 @@ pub type Line = List<Run>
 pub fn run(text: Str, style: Style = plain) -> Run { Run { text, style } }
 
 // Lists the keys that work now, with what each one does.
-pub fn key_line(keys: [(Str, Str)]) {
-  line: Line = keys.flat_map(((key, action)) => [run(key, strong), run(" {action}  ", muted)])
+pub fn key_line(keys: [(Str, Str)], gap: Str = "  ") {
+  line: Line = keys.flat_map(((key, action)) => [run(key, strong), run(" {action}{gap}", muted)])
   ui.styled_text(line, wraps: false)
+}
+
+// A line across the screen, with a title in it.
+pub fn rule(title: Str) {
+  ui.canvas(height: :fixed(1), (edit frame) => {
+    frame.put(0, 0, "─".repeat(frame.columns), faint)
+    frame.put(2, 0, " {title} ", strong)
+  })
 }

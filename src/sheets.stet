@@ -24,7 +24,7 @@ pub fn show(edit app: App, sheet: Sheet) {
       paper("The Smell of Chalk", () => {
         for paragraph in help { ui.text(paragraph) }
         ui.text(
-          "Press g to walk the garden, for hints and to trace a memory. Press x to take a thing back, m to read the memoir and look back at any day, and q to quit.",
+          "Press g to walk the garden, for hints and to trace a memory, and n for your notebook, to plan her days. Press x to take a thing back, m to read the memoir and look back at any day, and q to quit.",
           style: inks.muted,
         )
       })

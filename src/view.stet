@@ -8,6 +8,7 @@ import ./inks { key_line }
 import ./inspection
 import ./keepsakes
 import ./memories
+import ./notebook
 import ./pictures { picture_columns, picture_rows }
 import ./replay { Replay }
 import ./routine { Hour }
@@ -56,6 +57,8 @@ fn show_day(edit app: App, keeping: Keeping) {
     walking(edit app)
   } else if app.replay is some(playing) {
     if playing.is_over() { dusk(edit app, playing) } else { watching(edit app, playing) }
+  } else if app.notebook is some(opened) {
+    notebook.show(edit app, opened)
   } else {
     planning(edit app)
   }
@@ -92,15 +95,21 @@ fn planning(edit app: App) {
     Scene { links: app.game.garden.links, told: app.told(), stirred },
     captions.basket(app),
   )
-  key_line([
-    ("↑↓", "place"),
-    ("←→", "thing"),
-    ("Space", "leave"),
-    ("Enter", "begin"),
-    ("g", "garden"),
-    ("m", "memoir"),
-    ("?", "help"),
-  ])
+
+  // With the usual gap, these wouldn't fit in 80 columns.
+  key_line(
+    keys: [
+      ("↑↓", "place"),
+      ("←→", "thing"),
+      ("Space", "leave"),
+      ("Enter", "begin"),
+      ("g", "garden"),
+      ("m", "memoir"),
+      ("n", "notebook"),
+      ("?", "help"),
+    ],
+    gap: " ",
+  )
 
   if ui.is_pressed(:up) { app.move_hour(-1) }
   if ui.is_pressed(:down) { app.move_hour(1) }
@@ -109,6 +118,7 @@ fn planning(edit app: App) {
   if ui.is_pressed(:char(' ')) { app.leave_or_take_back() }
   if ui.is_pressed(:char('x')) or ui.is_pressed(:backspace) { app.take_back() }
   if ui.is_pressed(:enter) { app.begin_day() }
+  if ui.is_pressed(:char('n')) { app.open_notebook() }
   if ui.is_pressed(:char('g')) { app.is_walking = true }
 }
 
@@ -189,10 +199,7 @@ fn board(app: App, scene: Scene, caption: Caption) {
     ui.canvas((edit frame) => garden_view.draw(edit frame, scene))
   })
 
-  ui.canvas(height: :fixed(1), (edit frame) => {
-    frame.put(0, 0, "─".repeat(frame.columns), inks.faint)
-    frame.put(2, 0, " {caption.title} ", inks.strong)
-  })
+  inks.rule(caption.title)
 
   // The empty column keeps the usual height, and the caption grows past that if its sums need to.
   ui.row(height: :fit, () => {

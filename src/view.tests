@@ -350,7 +350,7 @@ test "no run of keys breaks the screen" (choices: KeyChoices, is_large: Bool) {
   set_time_limit(120s)
   var player = Player()
   if is_large { player.session.resize((200, 60)) }
-  keys = [up, down, left, right, "\r", "\r", " ", "x", "g", "m", "?", "\x1b"]
+  keys = [up, down, left, right, "\r", "\r", " ", "x", "g", "m", "n", "?", "\x1b"]
   for choice in choices {
     _ = player.press(keys[choice % keys.size])
     expect not player.wait(replay.tick_time).is_blank()
@@ -543,7 +543,7 @@ test "no run of keys changes anything while looking back" (stage: u8, choices: K
   stages = ["", "g{up}", "\r", "\r\r", "\r\rg"]
   _ = player.press("{down}{right} {right}{stages[stage % stages.size]}m{left}")
   before = copy player.app
-  keys = [up, down, left, right, "\r", " ", "x", "\x7f", "g", "m", "?", escape]
+  keys = [up, down, left, right, "\r", " ", "x", "\x7f", "g", "m", "n", "?", escape]
   for choice in choices {
     if player.app.earlier is none { _ = player.press("g") }
     _ = player.press(keys[choice % keys.size])
@@ -650,5 +650,82 @@ test "any plan does just what the morning's walk said" (
   for picks in days {
     lay_out_anyhow(edit player.app.game, picks)
     player.expect_day_as_planned([memory])
+  }
+}
+
+test "the morning's keys and the help name the notebook" {
+  var player = Player()
+  expect player.press("").lines()[23].trim()
+    == "↑↓ place ←→ thing Space leave Enter begin g garden m memoir n notebook ? help"
+  expect unwrapped(player.press("?")).contains("n for your notebook")
+}
+
+test "n opens the notebook, and n or Esc closes it" {
+  var player = Player()
+  morning = player.press(" ")
+  expect player.press("n").lines().map(line => "{line.trim()}").join("\n") == """
+    Monday, day 1                                                ✿ 0 of 12 stories
+    ── Your notebook: her week ───────────────────────────────────────────────────
+    morning          noon             afternoon        dusk
+    Monday    kitchen (scent)  porch (touch)    window (sight)   fireside (sound)
+    Tuesday   porch (touch)    sea wall (sight) kitchen (scent)  fireside (sound)
+    Wednesday kitchen (scent)  chapel (sound)   window (sight)   shed (scent)
+    Thursday  shed (scent)     window (sight)   porch (touch)    fireside (sound)
+    Friday    kitchen (scent)  sea wall (sight) chapel (sound)   porch (touch)
+    Saturday  shed (scent)     porch (touch)    fireside (sound) window (sight)
+    Sunday    chapel (sound)   porch (touch)    fireside (sound) kitchen (scent)
+    ── Her stories ───────────────────────────────────────────────────────────────
+    ▸ ? Storm      waits for Reading
+    ? Reading    waits for Red Coat
+    ? Oranges    could come on Tuesday
+    ? Snow       waits for Oranges
+    ? Red Coat   could come today
+    ? Eclipse    waits for Storm
+    ? Beans      waits for Red Coat
+    ? Register   could come today
+    ? Solo       waits for Snow
+    ? Slate      out of reach for now
+    ? Last Bell  waits for Waltz
+    ? Waltz      waits for Solo
+    ↑↓ story  Enter find it in the garden  n or Esc close
+    """
+  expect player.press(each("n", escape)) == morning
+}
+
+test "the notebook waits for the next morning, and then opens a story's page or its place" {
+  var player = Player()
+  lay_out(edit player.app.game, [:chalk, :wet_coat, none, :seashell])
+  for keys in ["\r", "\r", "g", "g\r"] {
+    screen = player.press(keys)
+    expect player.press("n") == screen and player.app.notebook is none
+  }
+
+  screen = player.press("\rn")
+  expect screen.lines()[3].starts_with(" Tuesday") and screen.lines()[9].starts_with(" Monday")
+  for text in [
+    "✿ Register told on day 1",
+    "✿ Red Coat told on day 1",
+    "Oranges could come today",
+    "Reading could come on Wednesday",
+    "Beans could come on Thursday",
+  ] {
+    expect unwrapped(screen).contains(text)
+  }
+
+  expect player.press("{down}{right}{down}{down}").contains("▸ ✿ Red Coat")
+  expect player.press("\r").contains("Monday evening, day 1")
+  expect player.press("\r{up}{left}").contains("▸ ? Oranges")
+  expect player.press("\r").contains("Oranges, a missing story")
+  expect player.press("g{up}{up}{up}").contains("▸ ? Waltz")
+}
+
+test "Enter opens the page of the day that a story was told" {
+  var player = Player(bytes.try_decode<Game>(two_weeks) else panic("it doesn't open"))
+  _ = player.press("n")
+  for story in memories.moments {
+    expect player.press("").contains("▸ ✿ {story.label}")
+    _ = player.press("\r")
+    expect player.app.sheet is :memoir(day) and player.app.game.memoir.page(day).has(story)
+    _ = player.press("\r{down}")
   }
 }
