@@ -78,6 +78,15 @@ pub fn Game.take_back(edit self, hour: Hour) {
   @plan.take_back(hour)
 }
 
+// Lays out a whole plan in place of today's.
+pub fn Game.replan(edit self, take plan: Plan) {
+  require @memoir.allows(plan)
+  claim @plan == old plan
+  claim @garden == old @garden and @memoir == old @memoir and @past == old @past
+
+  @plan = plan
+}
+
 // Returns the game as it stood when that day began, by living all the days before it again.
 pub fn Game.morning_of(self, day: Size) -> Game {
   require day < @today()

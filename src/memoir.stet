@@ -57,6 +57,10 @@ pub fn Memoir.is_complete(self) -> Bool {
   memories.moments.all(moment => @tells(moment))
 }
 
+pub fn Memoir.missing(self) -> List<Memory> {
+  memories.moments.filter(moment => not @tells(moment))
+}
+
 // Adds the recalled moments that she hasn't told before, in the order that they came to her.
 pub fn Memoir.write(edit self, day: Size, recalled: [Memory]) {
   claim every entry: Entry {

@@ -1,5 +1,5 @@
 // Proves that any game can still be finished, by finishing it with a player's own moves. The
-// program never calls this.
+// program never calls `finish`, but its advice leans on the walkthrough.
 //
 // The build plays the walkthrough once, in the worst case. Every real game is no worse off than
 // that, and stays so from day to day, so it ends with every story too.
@@ -39,13 +39,13 @@ fn plan_of(keepsakes: [Keepsake?; 4]) -> Plan {
 }
 
 // Days that finish the memoir when nothing is written and every link is as faint as it can be.
-type Solution { worst: Mind, days: List<Plan> }
+pub type Solution { pub readonly worst: Mind, pub readonly days: List<Plan> }
   claim @worst.memoir.entries.is_empty()
   claim every link in @worst.garden.links { link.strength == garden.faintest }
   claim @worst.after(@days) is some(end) and end.memoir.tells_all()
 
 // The build works this out, and stops if the walkthrough misses a story.
-const solution: Solution = Solution.checked(walkthrough.map(keepsakes => plan_of(keepsakes)))
+pub const solution: Solution = Solution.checked(walkthrough.map(keepsakes => plan_of(keepsakes)))
   else panic("the walkthrough doesn't reach every story from the faintest garden")
 
 fn Solution.checked(days: [Plan]) -> Solution? {
