@@ -1,4 +1,5 @@
 // What the player is doing and pointing at. The rules are in game.stet.
+import ./advice { Advice }
 import ./day { Day }
 import ./game { Game }
 import ./garden { Garden }
@@ -14,8 +15,11 @@ pub type Sheet = help | chain(Memory) | evening | memoir(Size)
 
 pub type Keeping = no_file | saved | failed(Text)
 
+// `advice` holds none if the book is done.
+pub type Leaf = stories | advice(Advice?)
+
 // It's worked out as it opens, and no day can begin until it has closed.
-pub data Notebook { outlooks: List<Outlook>, chosen: Size = 0 }
+pub data Notebook { outlooks: List<Outlook>, chosen: Size = 0, leaf: Leaf = :stories }
 
 // While there's a `replay`, the screen shows that day, though the game is at the next morning.
 //
@@ -175,6 +179,20 @@ pub fn App.open_story(edit self) {
   } else {
     (@looking_at, @is_walking) = (story, true)
   }
+}
+
+pub fn App.ask_advice(edit self) {
+  if edit @notebook is some(notebook) { notebook.leaf = :advice(advice.this_morning(@game)) }
+}
+
+pub fn App.close_advice(edit self) {
+  if edit @notebook is some(notebook) { notebook.leaf = :stories }
+}
+
+// Lays out the advised plan, and returns to the morning.
+pub fn App.take_advice(edit self, given: Advice) {
+  @game.replan(given.plan)
+  (@notebook, @was_refused) = (none, false)
 }
 
 pub fn App.has_unsaved_days(self) -> Bool { @keeping is not :saved and @game.today() > 0 }

@@ -1,12 +1,23 @@
 // Draws the notebook, and says what its keys do.
 import extra/term_ui as ui
 import extra/tui { Style }
+import ./advice { Advice }
 import ./app { App, Notebook }
 import ./inks { Line, key_line, run }
 import ./outlook { Outlook, Prospect }
-import ./routine { Hour, Weekday }
+import ./plan { Plan }
+import ./routine { Hour, Place, Weekday }
 
 pub fn show(edit app: App, notebook: Notebook) {
+  match notebook.leaf {
+    :stories => show_stories(edit app, notebook)
+    :advice(given) => show_advice(edit app, given)
+  }
+
+  if ui.is_pressed(:char('n')) { app.notebook = none }
+}
+
+fn show_stories(edit app: App, notebook: Notebook) {
   today = app.game.today()
   ui.column(height: :fill, () => {
     inks.rule("Your notebook: her week")
@@ -19,33 +30,34 @@ pub fn show(edit app: App, notebook: Notebook) {
   key_line([
     ("↑↓", "story"),
     ("Enter", if is_told { "read its page" } else { "find it in the garden" }),
+    ("h", "advice"),
     ("n or Esc", "close"),
   ])
 
   if ui.is_pressed(:up) or ui.is_pressed(:left) { app.choose_story(-1) }
   if ui.is_pressed(:down) or ui.is_pressed(:right) { app.choose_story(1) }
   if ui.is_pressed(:enter) { app.open_story() }
-  if ui.is_pressed(:char('n')) or ui.is_pressed(:escape) { app.notebook = none }
+  if ui.is_pressed(:char('h')) { app.ask_advice() }
+  if ui.is_pressed(:escape) { app.notebook = none }
 }
 
 // Room for "Wednesday" and for "sea wall (sight)", each with a space after it.
-const weekday_columns = 10
+const name_columns = 10
 const place_columns = 17
 
 fn show_week(today: Size) {
   hours = Hour.all.map(hour => hour.name.pad_end(place_columns)).join("")
-  ui.label(" ".repeat(weekday_columns) + hours, style: inks.muted)
+  ui.label(" ".repeat(name_columns) + hours, style: inks.muted)
   for day in today..today + outlook.days_shown {
     weekday = Weekday.of_day(day)
     style = if day == today { inks.strong } else { inks.plain }
-    var line: Line = [run(weekday.label.pad_end(weekday_columns), style)]
-    for place in weekday.places {
-      text = "{place.label} ({place.sense.name})"
-      line.push(run(text.pad_end(place_columns), inks.of_sense(place.sense)))
-    }
-
-    ui.styled_text(line, wraps: false)
+    name: Line = [run(weekday.label.pad_end(name_columns), style)]
+    ui.styled_text(name + weekday.places.map(place_column), wraps: false)
   }
+}
+
+fn place_column(place: Place) -> tui.Run {
+  run("{place.label} ({place.sense.name})".pad_end(place_columns), inks.of_sense(place.sense))
 }
 
 fn show_story(shown: Outlook, today: Size, is_chosen: Bool) {
@@ -66,4 +78,52 @@ fn in_words(prospect: Prospect, today: Size) -> tui.Run {
     :could_come(day) => run("could come on {Weekday.of_day(day).label}")
     :out_of_reach => run("out of reach for now", inks.muted)
   }
+}
+
+fn show_advice(edit app: App, advice: Advice?) {
+  inks.rule("Your notebook: advice for today")
+  ui.column(height: :fill, gap: 1, padding: (2, 1), () => if advice is some(given) {
+    show_plan(given.plan, app.weekday())
+    show_promise(given.promised_day, app.game.today())
+  } else {
+    ui.text("The book is done. All twelve stories are told, so there's nothing left to plan.")
+  })
+
+  var keys: List<(Str, Str)> = [("Esc", "back to the notebook"), ("n", "close")]
+  if advice is some(given) {
+    keys.insert(0, ("Enter", "lay this out in place of my plan"))
+    if ui.is_pressed(:enter) { app.take_advice(given) }
+  }
+
+  key_line(keys)
+  if ui.is_pressed(:escape) { app.close_advice() }
+}
+
+fn show_plan(plan: Plan, weekday: Weekday) {
+  ui.column(
+    () => for hour in Hour.all {
+      place = weekday.place(hour)
+      thing = if plan.keepsake_at(hour) is some(keepsake) {
+        run(keepsake.label, Style { ..inks.of_sense(keepsake.sense), bold: true })
+      } else {
+        run("nothing", inks.muted)
+      }
+
+      ui.styled_text([
+        run(hour.name.pad_end(name_columns), inks.muted),
+        place_column(place),
+        run(" "),
+        thing,
+      ])
+    }
+  )
+}
+
+fn show_promise(day: Size, today: Size) {
+  if day == today { return ui.label("A new story today.", style: inks.awake) }
+
+  ui.column(() => {
+    ui.label("A new story by {Weekday.of_day(day).label}, day {day + 1},", style: inks.awake)
+    ui.label("if you take advice every morning until then. Today's tends the links.")
+  })
 }

@@ -1,5 +1,6 @@
 // A Session runs the view with no terminal.
 import bytes
+import ./advice
 import ./game { Game }
 import ./garden
 import ./keepsakes { Keepsake }
@@ -7,6 +8,7 @@ import ./memories { Memory }
 import ./playing { follow_walkthrough, lay_out, lay_out_anyhow }
 import ./reachability { walkthrough }
 import ./routine { Weekday }
+import ./stories
 
 const up = "\x1b[A"
 const down = "\x1b[B"
@@ -350,7 +352,7 @@ test "no run of keys breaks the screen" (choices: KeyChoices, is_large: Bool) {
   set_time_limit(120s)
   var player = Player()
   if is_large { player.session.resize((200, 60)) }
-  keys = [up, down, left, right, "\r", "\r", " ", "x", "g", "m", "n", "?", "\x1b"]
+  keys = [up, down, left, right, "\r", "\r", " ", "x", "g", "m", "n", "h", "?", "\x1b"]
   for choice in choices {
     _ = player.press(keys[choice % keys.size])
     expect not player.wait(replay.tick_time).is_blank()
@@ -687,7 +689,7 @@ test "n opens the notebook, and n or Esc closes it" {
     ? Slate      out of reach for now
     ? Last Bell  waits for Waltz
     ? Waltz      waits for Solo
-    ↑↓ story  Enter find it in the garden  n or Esc close
+    ↑↓ story  Enter find it in the garden  h advice  n or Esc close
     """
   expect player.press(each("n", escape)) == morning
 }
@@ -727,5 +729,90 @@ test "Enter opens the page of the day that a story was told" {
     _ = player.press("\r")
     expect player.app.sheet is :memoir(day) and player.app.game.memoir.page(day).has(story)
     _ = player.press("\r{down}")
+  }
+}
+
+test "h shows advice, and Enter lays it out as an ordinary plan" {
+  var player = Player()
+  list = player.press("{down}{down}{down}{right} n")
+  expect unwrapped(player.press("h")).contains(
+    "morning kitchen (scent) chalk noon porch (touch) wet coat afternoon window (sight) seashell dusk fireside (sound) nothing A new story today."
+  )
+  expect player.press(escape) == list
+
+  screen = player.press("h\r")
+  expect screen.contains("Your basket: 0 more") and not screen.contains("✓orange")
+  expect player.app.game.today() == 0
+  expect Hour.all.map(hour => player.app.keepsake_at(hour)) == [:chalk, :wet_coat, :seashell, none]
+  expect not player.press("{up}x").contains("✓seashell")
+}
+
+test "advice names the promised day, and n closes it" {
+  var player = Player()
+  follow_walkthrough(edit player.app.game, 10)
+  morning = player.press("")
+  list = unwrapped(player.press("n"))
+  expect list.contains("Eclipse told on day 10") and list.contains("Slate out of reach for now")
+  expect player.press("h").contains("A new story by Sunday, day 14")
+  expect player.press("n") == morning and unwrapped(player.press("n")) == list
+}
+
+test "when the book is done, advice says so and offers no plan" {
+  saved = bytes.try_decode<Game>(two_weeks) else panic("it doesn't open")
+  var player = Player(saved)
+  list = unwrapped(player.press("n"))
+  expect list.count("told on day") == 12
+  for text in ["Solo told on day 5", "Beans told on day 5", "Slate told on day 14"] {
+    expect list.contains(text)
+  }
+
+  screen = player.press("h")
+  expect screen.contains("The book is done") and not screen.contains("Enter")
+  expect player.press("\r") == screen and player.press("n").contains("✓handbell")
+  expect player.app.game == saved and saved.plan.keepsake_at(:noon) == :handbell
+}
+
+// Expects a whole screen, with no missing story's title or words, and no keepsake that's to come.
+fn Player.expect_no_spoilers(edit self, keys: Str) {
+  screen = unwrapped(@press(keys))
+  expect not screen.contains("…")
+  for story in @app.game.memoir.missing() {
+    words = stories.words(story)
+    for text in [words.title, words.thought, words.story.first_bytes(30)] {
+      expect not screen.contains(text)
+    }
+  }
+
+  for keepsake in Keepsake.all {
+    expect @app.game.basket().has(keepsake) or not screen.contains(keepsake.label)
+  }
+}
+
+test "the notebook gives nothing away and cuts nothing short, through a whole advised game" {
+  set_time_limit(120s)
+  var player = Player()
+  while not player.app.game.memoir.is_complete() {
+    expect player.app.game.today() < 16
+    for keys in ["n", "h"] { player.expect_no_spoilers(keys) }
+    _ = player.press("\r\r\r\r\r")
+  }
+}
+
+test "no run of keys in the notebook changes the game, but for taking advice" (
+  choices: KeyChoices,
+) {
+  set_time_limit(120s)
+  var player = after_three_days()
+  _ = player.press("{down}{right} ")
+  var expected = copy player.app.game
+  given = advice.this_morning(expected) else panic("the book isn't done")
+  keys = [up, down, left, right, "\r", " ", "x", "\x7f", "g", "m", "n", "h", "?", escape]
+  var screen = ""
+  for choice in choices {
+    if player.app.notebook is none { screen = player.press("n") }
+    key = keys[choice % keys.size]
+    if key == "\r" and screen.contains("Enter lay this out") { expected.replan(given.plan) }
+    screen = player.press(key)
+    expect player.app.game == expected
   }
 }
