@@ -32,13 +32,27 @@ test "from a new game, advice alone finishes the book within sixteen days" {
   expect game.today() <= 16 and this_morning(game) is none
 }
 
-test "the last story comes as promised, from a faded garden on any day of two weeks" {
+test "the last story comes as promised, after a rest that ends on any day of two weeks" {
   set_time_limit(120s)
   var game = Game.new()
   follow_walkthrough(edit game, 10)
   for _ in 0..each(20..34) { _ = game.live_day() }
   follow_to_next_story(edit game)
   expect game.memoir.tells(:slate)
+}
+
+// A strong garden keeps itself up on the gulls alone, so this one is let fade after every story.
+test "the hardest stories come as promised, from the faintest garden on any day of two weeks" {
+  set_time_limit(120s)
+  var game = Game.new()
+  while game.memoir.missing() != [:slate, :last_bell] {
+    follow_to_next_story(edit game)
+    for _ in 0..30 { _ = game.live_day() }
+  }
+
+  for _ in 0..each(0..14) { _ = game.live_day() }
+  expect game.garden.links.all(link => link.strength == 10)
+  follow_to_next_story(edit game)
 }
 
 // Each morning's advice tries thousands of plans.

@@ -7,6 +7,7 @@ import server/scenarios {
 import ./game { Game }
 import ./main
 import ./memories
+import ./playing { follow_walkthrough }
 
 fn screen(process: HostProcess) -> Text {
   var pane = tui.Pane.new(80, 24, 0)
@@ -120,6 +121,54 @@ test "looking back shows only the stories that had been told by then" with scena
 
     press(player, "g\r", "Monday, day 15")
     expect screen(player).contains("12 of 12 stories")
+  })
+}
+
+test "the notebook leaves the file as it was, until advice is taken" with scenarios {
+  run_as_written()
+  scenarios.run(main.main, autostart: false, () => {
+    player = start_command("ada", has_terminal: true)
+    press(player, "\r{right} ", "✓orange")
+    expect becomes_true(2s, () => saved_game().plan.keepsake_at(:morning) == :orange)
+    (morning, file) = (screen(player), read_file_bytes("ada"))
+
+    press(player, "nh", "A new story today")
+    scenarios.wait(2s)
+    press(player, "\x1b\x1b", "Your basket")
+    scenarios.wait(2s)
+    expect screen(player) == morning and read_file_bytes("ada") == file
+
+    press(player, "nh\r", "✓chalk")
+    expect screen(player).contains("Monday, day 1") and not screen(player).contains("✓orange")
+    expect becomes_true(2s, () => saved_game().plan.keepsake_at(:morning) == :chalk)
+    press(player, "\r\r", "New for the memoir: Register and Red Coat.")
+  })
+}
+
+// Returns the number of the day that the advice on the screen promises.
+fn promised_day(process: HostProcess, today: Int) -> Int {
+  shown = screen(process)
+  if shown.contains("A new story today") { return today }
+  (_, some(promise)) = shown.cut_text("A new story by ") else panic("there's no promise")
+  promise.words().get(2)?.trim_suffix(",").to_int() else panic("it names no day")
+}
+
+test "a promise is kept, and never put off, with a restart on every morning" with scenarios {
+  set_time_limit(120s)
+  run_as_written()
+  var game = Game.new()
+  follow_walkthrough(edit game, 10)
+  scenarios.run(main.main, autostart: false, files: [("ada", bytes.encode(game))], () => {
+    var promise = 31
+    while not saved_game().memoir.tells(:slate) {
+      today = saved_game().today() + 1
+      player = start_command("ada", has_terminal: true)
+      press(player, "nh", "A new story")
+      expect max(today, 12) <= promised_day(player, today) <= promise
+      promise = promised_day(player, today)
+      player.type_text("\r\rq")
+      expect player.wait_for_exit(1s) == 0 and saved_game().today() == today
+    }
   })
 }
 

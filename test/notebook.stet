@@ -1,0 +1,42 @@
+// Opens the notebook and its advice in the built program, where they have the most to try: with
+// every keepsake in the basket and the two hardest stories missing, after a year of fading.
+import bytes
+import io
+import /src/advice
+import /src/game { Game }
+import ./running { Running }
+
+// The slowest takes under 100 ms.
+const longest_wait = 500ms
+
+fn press_in_time(edit program: Running, keys: Str, text: Str) {
+  start = Clock.monotonic()
+  program.press(keys, text)
+  wait = Clock.monotonic() - start
+  if wait > longest_wait { panic("{text} took {wait}") }
+}
+
+fn main() {
+  var game = Game.new()
+  while game.memoir.missing().size > 2 {
+    told = game.memoir.entries.size
+    while game.memoir.entries.size == told {
+      // allow(slow-guard): it looks through twelve stories at most.
+      game.replan(advice.this_morning(game)?.plan else panic("the book isn't done"))
+      _ = game.live_day()
+    }
+
+    for _ in 0..30 { _ = game.live_day() }
+  }
+
+  while game.today() < 365 { _ = game.live_day() }
+  for _ in 0..7 {
+    io.save("ada.save", bytes.encode(game))
+    var program = Running(is_saved: true)
+    program.press("", "day {game.today() + 1}")
+    press_in_time(edit program, "n", "out of reach for now")
+    press_in_time(edit program, "h", "A new story by")
+    program.quit("q")
+    _ = game.live_day()
+  }
+}
