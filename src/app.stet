@@ -162,16 +162,23 @@ pub fn App.look_back(edit self, day: Size) {
 }
 
 pub fn App.open_notebook(edit self) {
+  claim self == App { ..old self, notebook: @notebook }
+  claim @notebook?.outlooks == outlook.of_every_story(@game)
+
   @notebook = Notebook { outlooks: outlook.of_every_story(@game) }
 }
 
 pub fn App.choose_story(edit self, by: Int) {
+  claim @game == old @game
+
   edit notebook = @notebook else return
   notebook.chosen = (notebook.chosen + by).floor_mod(notebook.outlooks.size)
 }
 
 // Opens the chosen story's page, or its place in the garden. The notebook stays open beneath it.
 pub fn App.open_story(edit self) {
+  claim @game == old @game
+
   notebook = @notebook else return
   Outlook { story, prospect } = notebook.outlooks[notebook.chosen]
   if prospect is :told(day) {
@@ -182,15 +189,22 @@ pub fn App.open_story(edit self) {
 }
 
 pub fn App.ask_advice(edit self) {
+  claim @game == old @game
+
   if edit @notebook is some(notebook) { notebook.leaf = :advice(advice.this_morning(@game)) }
 }
 
 pub fn App.close_advice(edit self) {
+  claim @game == old @game
+
   if edit @notebook is some(notebook) { notebook.leaf = :stories }
 }
 
 // Lays out the advised plan, and returns to the morning.
 pub fn App.take_advice(edit self, given: Advice) {
+  claim @game.plan == given.plan and @game.past == old @game.past
+  claim @game.mind() == (old @game).mind()
+
   @game.replan(given.plan)
   (@notebook, @was_refused) = (none, false)
 }

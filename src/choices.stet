@@ -1,24 +1,80 @@
 // All the plans that the player could choose, and which stories they could bring.
-import ./game { Game }
-import ./garden { Garden }
+import ./day { strength }
+import ./garden { Garden, Link }
+import ./keepsakes { Keepsake }
+import ./memoir { Memoir }
 import ./memories { Memory }
-import ./plan { Plan }
+import ./plan { Plan, total_pull }
 import ./routine { Hour, Weekday }
-import ./trial { Awake }
+import ./trial { more_does_no_worse, wakes }
 
-pub type Choices { pub readonly plans: List<Plan> }
+// Some plan that uses only what this memoir has turned up would wake the story.
+pub spec fn could_come(story: Memory, memoir: Memoir, garden: Garden, day: Size) -> Bool {
+  any plan: Plan { memoir.allows(plan) and wakes(garden, day, plan, story) }
+}
 
-pub fn Choices.new(game: Game) -> Choices { Choices { plans: Plan.all_from(game.basket()) } }
+pub type Choices { pub readonly memoir: Memoir, pub readonly plans: List<Plan> }
+  claim every plan in @plans { @memoir.allows(plan) }
+  claim every wanted: Plan {
+    if @memoir.allows(wanted) {
+      any plan in @plans { plan.includes(wanted) }
+    }
+  }
 
-// Returns whether any of the plans would wake this story, in that garden and on that day.
+pub fn Choices.new(memoir: Memoir) -> Choices {
+  claim result.memoir == memoir
+
+  basket = Keepsake.all.filter(keepsake => memoir.has_turned_up(keepsake))
+  prove every plan: Plan { plan.is_from(basket) == memoir.allows(plan) }
+  Choices { memoir, plans: Plan.all_from(basket) }
+}
+
 pub fn Choices.can_bring(self, story: Memory, garden: Garden, day: Size) -> Bool {
-  weekday = Weekday.of_day(day)
+  claim result == could_come(story, @memoir, garden, day)
 
-  // Most plans would fall short even if all its neighbours were awake, so they needn't be tried.
-  from_links =
-    garden.links.sum(link => if link.other_end(story) is none { 0 } else { link.strength })
-  @plans.any(
-    plan => Hour.all.any(hour => plan.pull_on(story, weekday, hour) + from_links >= story.need)
-      and Awake.by_nightfall(garden, plan.cues(weekday)).has(story)
-  )
+  prove every wanted: Plan {
+    every plan in @plans {
+      if plan.includes(wanted) and wakes(garden, day, wanted, story) {
+        wakes(garden, day, plan, story)
+      }
+    }
+  } by {
+    more_does_no_worse(garden, plan, garden, wanted, day)
+  }
+
+  from_links = most_from(garden.links, story)
+  for done, plan in @plans {
+    invariant every tried in @plans[..done] { not wakes(garden, day, tried, story) }
+
+    // Most plans would fall short even if all its neighbours were awake, so they needn't be tried.
+    proof needs_a_chance(story, garden, day, plan)
+    has_chance = Hour.all.any(
+      hour => plan.pull_on(story, Weekday.of_day(day), hour) + from_links >= story.need
+    )
+    if has_chance and trial.of_plan(garden, day, plan).has(story) { return true }
+  }
+
+  false
+}
+
+fn most_from(links: [Link], memory: Memory) -> Int {
+  links.sum(link => if link.other_end(memory) is none { 0 } else { link.strength })
+}
+
+proof fn needs_a_chance(story: Memory, garden: Garden, day: Size, plan: Plan) {
+  claim if wakes(garden, day, plan, story) {
+    any hour: Hour {
+      plan.pull_on(story, Weekday.of_day(day), hour) + most_from(garden.links, story) >= story.need
+    }
+  }
+
+  (cues, recalls) = (plan.cues(Weekday.of_day(day)), trial.of_plan(garden, day, plan).recalls)
+  if recalls.find_where(recall => recall.memory == story) is some(at) {
+    hour = recalls[at].hour
+    prove strength(garden.links, cues, recalls[..at], story, hour) >= story.need
+    prove strength(garden.links, cues, recalls[..at], story, hour)
+      <= total_pull(cues, story, hour) + most_from(garden.links, story)
+    prove plan.pull_on(story, Weekday.of_day(day), hour) + most_from(garden.links, story)
+      >= story.need
+  }
 }

@@ -3,7 +3,7 @@ import ./day { Day, Recall, by_end_of, is_awake, is_settled, strength }
 import ./garden { Garden, Link }
 import ./history { Mind }
 import ./memories { Memory }
-import ./plan { Cue, Plan }
+import ./plan { Cue, Plan, total_pull }
 import ./routine { Hour, Weekday }
 
 // They're the same links, and none of `strong` is fainter.
@@ -53,18 +53,41 @@ pub proof fn stronger_links_wake_no_fewer(strong: Garden, weak: Garden, cues: [C
   }
 
   if Day.live(strong, cues) returns better and Day.live(weak, cues) returns worse {
-    keeps_up(better, worse, worse.recalls.size)
+    keeps_up(record_of(better), record_of(worse), worse.recalls.size)
+  }
+}
+
+// A day's links, cues and recalls, however they were worked out.
+pub spec data Record { links: [Link], cues: [Cue], recalls: [Recall] }
+
+pub spec fn record_of(day: Day) -> Record {
+  Record { links: day.garden.links, cues: day.cues, recalls: day.recalls }
+}
+
+// Each memory had enough strength when it surfaced, and the hours are in order.
+pub spec fn is_earned(links: [Link], cues: [Cue], recalls: [Recall]) -> Bool {
+  (every i, recall in recalls {
+    strength(links, cues, recalls[..i], recall.memory, recall.hour) >= recall.memory.need
+  }) and every i in 1..recalls.size { Int(recalls[i - 1].hour) <= Int(recalls[i].hour) }
+}
+
+pub spec fn pulls_no_less(more: [Cue], fewer: [Cue]) -> Bool {
+  every memory: Memory {
+    every hour: Hour {
+      total_pull(more, memory, hour) >= total_pull(fewer, memory, hour)
+    }
   }
 }
 
 // By induction on the worse day's first `count` memories. The better day has all that woke the next
 // one, so it can't settle with that one asleep.
-proof fn keeps_up(better: Day, worse: Day, count: Int) {
-  require is_as_strong(better.garden.links, worse.garden.links) and better.cues == worse.cues
+pub proof fn keeps_up(better: Record, worse: Record, count: Int) {
+  require is_as_strong(better.links, worse.links) and pulls_no_less(better.cues, worse.cues)
   require every hour: Hour {
-    is_settled(better.garden.links, better.cues, by_end_of(hour, better.recalls), hour)
+    is_settled(better.links, better.cues, by_end_of(hour, better.recalls), hour)
   }
 
+  require is_earned(worse.links, worse.cues, worse.recalls)
   require 0 <= count <= worse.recalls.size
   claim every recall in worse.recalls[..count] {
     is_awake(by_end_of(recall.hour, better.recalls), recall.memory)
@@ -80,13 +103,17 @@ proof fn keeps_up(better: Day, worse: Day, count: Int) {
       if is_awake(fewer, memory) { is_awake(more, memory) }
     }
 
-    gives_no_less(better.garden.links, worse.garden.links, worse.cues, more, fewer, next)
-    prove is_settled(better.garden.links, better.cues, more, next.hour)
+    gives_no_less(better.links, worse.links, worse.cues, more, fewer, next)
+    prove total_pull(better.cues, next.memory, next.hour)
+      >= total_pull(worse.cues, next.memory, next.hour)
+    prove strength(better.links, better.cues, more, next.memory, next.hour)
+      >= strength(better.links, worse.cues, more, next.memory, next.hour)
+    prove is_settled(better.links, better.cues, more, next.hour)
     prove is_awake(more, next.memory)
   }
 }
 
-proof fn gives_no_less(
+pub proof fn gives_no_less(
   strong: [Link],
   weak: [Link],
   cues: [Cue],

@@ -45,13 +45,6 @@ pub fn Mind.after_day(self, day: Size, plan: Plan) -> Mind? {
   next
 }
 
-// Returns just her garden on the morning after this day.
-pub fn garden_after(garden: Garden, day: Size, plan: Plan) -> Garden {
-  var next = copy garden
-  next.sleep(Day.live(garden, plan.cues(Weekday.of_day(day))).recalled())
-  next
-}
-
 // Her mind after these days, of which the first is a Monday.
 pub spec fn Mind.after(self, plans: [Plan]) -> Mind? {
   claim if result is some(mind) {

@@ -50,6 +50,12 @@ pub table stirs(keepsake: Keepsake) -> List<(Memory, Pull)> {
 
 // Returns the keepsake that stirs this story.
 pub fn key_to(story: Memory) -> Keepsake? {
+  claim if story.kind == :moment {
+    every keepsake: Keepsake {
+      (result == keepsake) == any stirred in stirs(keepsake) { stirred.0 == story }
+    }
+  }
+
   Keepsake.all.first_where(keepsake => stirs(keepsake).any(((memory, _)) => memory == story))
 }
 

@@ -57,7 +57,13 @@ pub fn Memoir.is_complete(self) -> Bool {
   memories.moments.all(moment => @tells(moment))
 }
 
+pub spec fn Memoir.lacks(self, story: Memory) -> Bool {
+  story.kind == :moment and not @tells(story)
+}
+
 pub fn Memoir.missing(self) -> List<Memory> {
+  claim every story: Memory { result.has(story) == @lacks(story) }
+
   memories.moments.filter(moment => not @tells(moment))
 }
 

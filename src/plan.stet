@@ -70,14 +70,74 @@ pub fn Plan.take_back(edit self, hour: Hour) {
   @placings.retain(placing => placing.hour != hour)
 }
 
+// All that the other plan leaves is out in this one too, in the same places.
+pub spec fn Plan.includes(self, other: Plan) -> Bool {
+  every placing in other.placings { @placings.has(placing) }
+}
+
+pub spec fn Plan.is_from(self, basket: [Keepsake]) -> Bool {
+  every placing in @placings { basket.has(placing.keepsake) }
+}
+
+// This is what `whole` leaves in the first `hours` of the day.
+spec fn Plan.is_start_of(self, whole: Plan, hours: Int) -> Bool {
+  every placing: Placing {
+    @placings.has(placing) == (whole.placings.has(placing) and Int(placing.hour) < hours)
+  }
+}
+
 // Returns every way to leave things from this basket, each once.
 pub fn Plan.all_from(basket: [Keepsake]) -> List<Plan> {
+  claim every plan in result { plan.is_from(basket) }
+  claim every wanted: Plan {
+    if wanted.is_from(basket) {
+      any plan in result { plan.includes(wanted) }
+    }
+  }
+
   var plans: List<Plan> = [Plan.new()]
-  for hour in Hour.all {
-    plans += plans.flat_map(plan => basket.filter_map(keepsake => plan.extended(hour, keepsake)))
+  for done, hour in Hour.all {
+    invariant every plan in plans { plan.is_from(basket) }
+    invariant every wanted: Plan {
+      if wanted.is_from(basket) {
+        any plan in plans { plan.is_start_of(wanted, done) }
+      }
+    }
+
+    plans = with_one_more_hour(plans, basket, hour)
   }
 
   plans
+}
+
+fn with_one_more_hour(plans: [Plan], basket: [Keepsake], hour: Hour) -> List<Plan> {
+  claim every plan: Plan {
+    result.has(plan)
+      == (plans.has(plan) or any earlier in plans {
+        any keepsake in basket { earlier.extended(hour, keepsake) == plan }
+      })
+  }
+
+  claim every wanted: Plan {
+    every earlier in plans {
+      if wanted.is_from(basket) and earlier.is_start_of(wanted, Int(hour)) {
+        any plan in result { plan.is_start_of(wanted, Int(hour) + 1) }
+      }
+    }
+  } by {
+    a_start_goes_on(earlier, wanted, hour)
+  }
+
+  plans + plans.flat_map(plan => basket.filter_map(keepsake => plan.extended(hour, keepsake)))
+}
+
+proof fn a_start_goes_on(start: Plan, whole: Plan, hour: Hour) {
+  require start.is_start_of(whole, Int(hour))
+  claim if whole.keepsake_at(hour) is some(keepsake) {
+    start.extended(hour, keepsake) is some(longer) and longer.is_start_of(whole, Int(hour) + 1)
+  } else {
+    start.is_start_of(whole, Int(hour) + 1)
+  }
 }
 
 // Returns this plan with one more thing out, or none if there's no room or it would displace one.
@@ -98,6 +158,7 @@ pub fn pulls_in(place: Place, keepsake: Keepsake) -> List<(Memory, Pull)> {
     result.has(given) == pulls(keepsake, place, given.0, given.1)
   }
 
+  claim result.size <= 6
   claim every i, a in result {
     every j, b in result { i == j or a.0 != b.0 }
   }
@@ -134,9 +195,18 @@ pub spec fn has_no_repeats(cues: [Cue]) -> Bool {
   }
 }
 
+pub spec fn total_pull(cues: [Cue], memory: Memory, hour: Hour) -> Int {
+  cues.sum(cue => if cue.hour == hour and cue.memory == memory { cue.pull } else { 0 })
+}
+
 pub fn Plan.cues(self, weekday: Weekday) -> List<Cue> {
   claim every cue: Cue { result.has(cue) == @gives(weekday, cue) }
   claim has_no_repeats(result)
+  claim every memory: Memory {
+    every hour: Hour {
+      total_pull(result, memory, hour) == @pull_on(memory, weekday, hour)
+    }
+  }
 
   var cues = List<Cue>()
   for done, hour in Hour.all {
@@ -144,7 +214,13 @@ pub fn Plan.cues(self, weekday: Weekday) -> List<Cue> {
       cues.has(cue) == (Int(cue.hour) < done and @gives(weekday, cue))
     }
 
-    invariant has_no_repeats(cues)
+    invariant has_no_repeats(cues) and cues.size <= 7 * done
+    invariant every memory: Memory {
+      every other: Hour {
+        total_pull(cues, memory, other)
+          == if Int(other) < done { @pull_on(memory, weekday, other) } else { 0 }
+      }
+    }
 
     place = weekday.place(hour)
     if @keepsake_at(hour) is some(keepsake) {
@@ -159,10 +235,21 @@ pub fn Plan.cues(self, weekday: Weekday) -> List<Cue> {
                 and stirred[..at].has((cue.memory, cue.pull))))
         }
 
-        invariant has_no_repeats(cues)
+        invariant has_no_repeats(cues) and cues.size == earlier.size + at
+        invariant every target: Memory {
+          every other: Hour {
+            total_pull(cues, target, other)
+              == total_pull(earlier, target, other)
+                + if other == hour { share_of(stirred[..at], target) } else { 0 }
+          }
+        }
 
+        prove not stirred[..at].any(given => given.0 == memory)
+        prove every cue in cues { not (cue.hour == hour and cue.memory == memory) }
         cues.push(Cue { hour, noticed: :keepsake(keepsake), memory, pull })
       }
+
+      prove stirred[..stirred.size] == stirred
     }
 
     cues.push(Cue { hour, noticed: :feature(place), memory: place.stirs, pull: place.pull })
@@ -171,11 +258,22 @@ pub fn Plan.cues(self, weekday: Weekday) -> List<Cue> {
   cues
 }
 
+spec fn share_of(stirred: [(Memory, Pull)], memory: Memory) -> Int {
+  claim result >= 0
+
+  stirred.sum(given => if given.0 == memory { given.1 } else { 0 })
+}
+
 // Returns how much that hour's cues would give one memory.
 pub fn Plan.pull_on(self, memory: Memory, weekday: Weekday, hour: Hour) -> Int {
   place = weekday.place(hour)
   from_place = if place.stirs == memory { place.pull } else { 0 }
   keepsake = @keepsake_at(hour) else return from_place
-  from_place
-    + pulls_in(place, keepsake).sum(((stirred, pull)) => if stirred == memory { pull } else { 0 })
+  from_place + pull_from(pulls_in(place, keepsake), memory)
+}
+
+fn pull_from(stirred: [(Memory, Pull)], memory: Memory) -> Int {
+  claim result == share_of(stirred, memory)
+
+  stirred.sum(given => if given.0 == memory { given.1 } else { 0 })
 }
