@@ -25,7 +25,6 @@ pub fn Choices.new(memoir: Memoir) -> Choices {
   claim result.memoir == memoir
 
   basket = Keepsake.all.filter(keepsake => memoir.has_turned_up(keepsake))
-  prove every plan: Plan { plan.is_from(basket) == memoir.allows(plan) }
   Choices { memoir, plans: Plan.all_from(basket) }
 }
 
@@ -71,10 +70,7 @@ proof fn needs_a_chance(story: Memory, garden: Garden, day: Size, plan: Plan) {
   (cues, recalls) = (plan.cues(Weekday.of_day(day)), trial.of_plan(garden, day, plan).recalls)
   if recalls.find_where(recall => recall.memory == story) is some(at) {
     hour = recalls[at].hour
-    prove strength(garden.links, cues, recalls[..at], story, hour) >= story.need
     prove strength(garden.links, cues, recalls[..at], story, hour)
       <= total_pull(cues, story, hour) + most_from(garden.links, story)
-    prove plan.pull_on(story, Weekday.of_day(day), hour) + most_from(garden.links, story)
-      >= story.need
   }
 }

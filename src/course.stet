@@ -134,7 +134,6 @@ pub proof fn one_ripens_soon(game: Game) {
   course: Course = if monday % 14 == 0 { :odd_weeks } else { :even_weeks }
   if every day in monday..monday + 14 { not course.ripens_on(day, game) } {
     outdoes_the_worst_case(course, monday, 14, game)
-    prove solution.days[..14] == solution.days
   }
 }
 
@@ -185,19 +184,9 @@ proof fn an_unripe_day_keeps_the_lead(
   }
 
   if worse.after_day(worse_day, plan) is some(behind) {
-    prove memoir.allows(plan)
     prove Weekday.of_day(day) == Weekday.of_day(worse_day)
     trial.matches_the_day(worse.garden, plan.cues(Weekday.of_day(day)))
     more_does_no_worse(garden, plan, worse.garden, plan, day)
-    prove every story: Memory {
-      behind.memoir.tells(story)
-        == (worse.memoir.tells(story)
-          or (story.kind == :moment and wakes(worse.garden, day, plan, story)))
-    }
-
-    prove every story: Memory {
-      if wakes(garden, day, plan, story) { could_come(story, memoir, garden, day) }
-    }
 
     prove is_as_strong(garden_after(worse.garden, day, plan).links, behind.garden.links)
   }

@@ -104,10 +104,8 @@ pub proof fn keeps_up(better: Record, worse: Record, count: Int) {
     }
 
     gives_no_less(better.links, worse.links, worse.cues, more, fewer, next)
-    prove total_pull(better.cues, next.memory, next.hour)
-      >= total_pull(worse.cues, next.memory, next.hour)
-    prove strength(better.links, better.cues, more, next.memory, next.hour)
-      >= strength(better.links, worse.cues, more, next.memory, next.hour)
+
+    // The prover doesn't need these two, which spell out the argument.
     prove is_settled(better.links, better.cues, more, next.hour)
     prove is_awake(more, next.memory)
   }

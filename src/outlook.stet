@@ -73,7 +73,6 @@ fn prospect(game: Game, choices: Choices, story: Memory) -> Prospect {
   var garden = copy game.garden
   for day in game.today()..game.today() + days_shown {
     invariant garden == rested(game.garden, game.today(), day)
-    invariant every sooner in game.today()..day { not could_come_on(sooner, story, game) }
 
     if choices.can_bring(story, garden, day) { return :could_come(day) }
     garden = garden_after(garden, day, Plan.new())

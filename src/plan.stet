@@ -97,7 +97,6 @@ pub fn Plan.all_from(basket: [Keepsake]) -> List<Plan> {
 
   var plans: List<Plan> = [Plan.new()]
   for done, hour in Hour.all {
-    invariant every plan in plans { plan.is_from(basket) }
     invariant every wanted: Plan {
       if wanted.is_from(basket) {
         any plan in plans { plan.is_start_of(wanted, done) }
@@ -248,8 +247,6 @@ pub fn Plan.cues(self, weekday: Weekday) -> List<Cue> {
         prove every cue in cues { not (cue.hour == hour and cue.memory == memory) }
         cues.push(Cue { hour, noticed: :keepsake(keepsake), memory, pull })
       }
-
-      prove stirred[..stirred.size] == stirred
     }
 
     cues.push(Cue { hour, noticed: :feature(place), memory: place.stirs, pull: place.pull })

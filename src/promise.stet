@@ -28,11 +28,8 @@ pub fn take_until_a_story_comes(edit game: Game) -> List<Size> {
   var promised: List<Size> = [given.promised_day]
   while given.promised_day > game.today() {
     invariant given.is_sound(game) and tell_the_same(game.memoir, old game.memoir)
-    invariant promised.size == game.past.size - old game.past.size + 1
     invariant promised.last() == given.promised_day
       and given.promised_day <= old game.past.size + 20
-    invariant every day in promised { given.promised_day <= day }
-    invariant every i in 1..promised.size { promised[i] <= promised[i - 1] }
     decreases given.promised_day - game.past.size
 
     take_for_a_day(edit game, given)

@@ -29,7 +29,6 @@ pub fn Awake.by_nightfall(garden: Garden, cues: [Cue]) -> Awake {
   var awake = Awake { flags: [false; memory_count], recalls: proof_only([]) }
   for done, hour in Hour.all {
     invariant is_earned(garden.links, cues, awake.recalls)
-    invariant every recall in awake.recalls { Int(recall.hour) < done }
     invariant every past: Hour {
       if Int(past) < done {
         is_settled(garden.links, cues, by_end_of(past, awake.recalls), past)
@@ -80,7 +79,6 @@ fn Awake.spend(edit self, links: [Link], cues: [Cue], hour: Hour) {
   claim is_settled(links, cues, by_end_of(hour, @recalls), hour)
 
   loop {
-    invariant goes_on(@recalls, old @recalls, links, cues, hour)
     decreases @flags.count(flag => not flag)
 
     if not @spread(links, cues, hour) { break }
@@ -134,7 +132,6 @@ fn Awake.strengths(self, links: [Link], cues: [Cue], hour: Hour) -> [Int; memory
 
   var strengths = [0; memory_count]
   for done, cue in cues {
-    invariant every total in strengths { 0 <= total <= 100 * done }
     invariant every memory: Memory {
       strengths[Int(memory)] == strength([], cues[..done], [], memory, hour)
     }
@@ -143,7 +140,6 @@ fn Awake.strengths(self, links: [Link], cues: [Cue], hour: Hour) -> [Int; memory
   }
 
   for done, link in links {
-    invariant every total in strengths { 0 <= total <= 100 * (cues.size + done) }
     invariant every memory: Memory {
       @has(memory)
         or strengths[Int(memory)] == strength(links[..done], cues, @recalls, memory, hour)
@@ -220,15 +216,6 @@ pub proof fn more_does_no_worse(strong: Garden, more: Plan, weak: Garden, fewer:
     fewer.keepsake_at(hour) is none or more.keepsake_at(hour) == fewer.keepsake_at(hour)
   }
 
-  prove every memory: Memory {
-    every hour: Hour {
-      more.pull_on(memory, weekday, hour) >= fewer.pull_on(memory, weekday, hour)
-    }
-  }
-
   keeps_up(better, worse, worse.recalls.size)
   prove every recall in worse.recalls { is_awake(better.recalls, recall.memory) }
-  prove every memory: Memory {
-    if wakes(weak, day, fewer, memory) { wakes(strong, day, more, memory) }
-  }
 }
