@@ -37,6 +37,7 @@ spec fn keeps_pace(plan: Plan, lesson: Plan, game: Game) -> Bool {
   )
 }
 
+// That course comes to a story on the promised day, and the plan keeps pace with it.
 pub spec fn Advice.leans_on(self, followed: Course, game: Game) -> Bool {
   followed.ripens_on(@promised_day, game)
     and keeps_pace(@plan, followed.lesson(game.today(), game.memoir), game)
@@ -193,6 +194,7 @@ spec fn uses_links_of(taught: Awake, plan: Plan, game: Game) -> Bool {
   }
 }
 
+// Returns the three things that `best_plan` compares, in its order.
 fn merit(plan: Plan, game: Game, missing: [Memory], taught: Awake) -> (Size, Bool, Size) {
   proved require missing == game.memoir.missing()
   claim result.0 == harvest(plan, game) and result.1 == uses_links_of(taught, plan, game)

@@ -205,6 +205,7 @@ pub fn App.take_advice(edit self, given: Advice) {
   claim @game.plan == given.plan and @game.past == old @game.past
   claim @game.mind() == (old @game).mind()
 
+  // allow(slow-guard): it looks through twelve stories at most, once for each key.
   @game.replan(given.plan)
   (@notebook, @was_refused) = (none, false)
 }

@@ -13,6 +13,7 @@ pub spec fn could_come(story: Memory, memoir: Memoir, garden: Garden, day: Size)
   any plan: Plan { memoir.allows(plan) and wakes(garden, day, plan, story) }
 }
 
+// `plans` stands for all the plans that this memoir allows, but for the order of their placings.
 pub type Choices { pub readonly memoir: Memoir, pub readonly plans: List<Plan> }
   claim every plan in @plans { @memoir.allows(plan) }
   claim every wanted: Plan {
@@ -56,6 +57,7 @@ pub fn Choices.can_bring(self, story: Memory, garden: Garden, day: Size) -> Bool
   false
 }
 
+// Returns what the memory's links would give it if all its neighbours were awake.
 fn most_from(links: [Link], memory: Memory) -> Int {
   links.sum(link => if link.other_end(memory) is none { 0 } else { link.strength })
 }

@@ -124,6 +124,7 @@ fn show_promise(day: Size, today: Size) {
 
   ui.column(() => {
     ui.label("A new story by {Weekday.of_day(day).label}, day {day + 1},", style: inks.awake)
-    ui.label("if you take advice every morning until then. Today's tends the links.")
+    ui.label("if you take the advice every morning until then.")
+    ui.label("For today, this tends the links.", style: inks.muted)
   })
 }

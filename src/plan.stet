@@ -109,6 +109,7 @@ pub fn Plan.all_from(basket: [Keepsake]) -> List<Plan> {
   plans
 }
 
+// Returns these plans, and each of them with each thing that could be added in that hour.
 fn with_one_more_hour(plans: [Plan], basket: [Keepsake], hour: Hour) -> List<Plan> {
   claim every plan: Plan {
     result.has(plan)
