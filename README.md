@@ -16,7 +16,9 @@ UTF-8 terminal of at least 80 by 24.
 | ↑ ↓, ← → | Choose a place in her day, and a thing from your basket |
 | Space, x | Leave the thing there, or take it back |
 | Enter | Begin the day, skip to dusk, read her page, go on to the morning |
-| g | Walk the garden, for hints and numbers. Enter there traces the chain that woke a memory |
+| g | Walk the garden, for hints and numbers, and in the morning for what your plan would do. Enter there traces the chain that woke a memory |
+| n | While planning, open the notebook: her week, and when each story could come. Enter opens a story's page or its place in the garden |
+| h | In the notebook, ask for advice, which promises a day for the next story. Enter lays it out in place of your plan |
 | m | Read the memoir. On any page, g looks back at that day's garden, to walk it and trace as you could then. g or Esc returns to the page |
 | ?, q | Read the help, quit |
 
@@ -53,6 +55,17 @@ To start, press Enter to close the help, Space to leave the chalk in the kitchen
 - **You can always finish.** From any game, at most twenty more days reach every story: wait for a
   Monday, and follow the walkthrough in src/reachability.stet. The compiler plays that once from the
   faintest garden and a blank memoir, and the proof shows that no game does worse.
+- **The notebook.** Each of the twelve stories gets the first of its five answers that's true. "Could
+  come" has the first of the seven days on which any plan from today's basket would bring it, with
+  nothing left until then, and "out of reach" means that there's none. The quick trial that it
+  searches with wakes just what a real day does. The day that's worked out for "As planned" is the
+  very one that the plan then gives.
+- **Advice.** There's advice until the book is done, and working it out always ends and never
+  crashes. Its plan is allowed, and no allowed plan brings more stories today. It promises today just
+  if a story can come today, and otherwise a day at most twenty days off, and no later than any
+  "could come". If it's taken every morning, the promise is never put off, and a new story has come
+  by that evening. Opening the notebook, choosing or opening a story and asking for advice leave
+  your game as it was, and taking advice changes only today's plan.
 - **Saving.** The days' plans decide the garden and the memoir. The check before a save passes only
   a missing file, or this same game no further on, whose every day and story the save would keep.
 
@@ -69,6 +82,12 @@ turned up. That check is proved to pass every game that could have been played, 
   the replay of a day are drawn as they were worked out.
 - That g opens the day of the page that you're on, that it's drawn as it was at dusk, and that no key
   there changes your game or its file.
+- That the notebook, the advice and "As planned" are drawn as they were worked out, only in the
+  morning, in 80 by 24 and with nothing given away, and that no other key there changes your game or
+  its file.
+- That today's plan and a restart make no difference to the advice, that it tends the links when no
+  story can come, and that from a new game it finishes the book within sixteen days (it takes 13).
+- That the notebook and its advice open within half a second after a year. They take under 0.1 s.
 - That dusk's counts of the links that grow and fade match the next morning's garden.
 - The words of each page, including that it prints just its own evening's stories.
 - That a save is checked against what the file really holds, reaches the disk and reads back, through
