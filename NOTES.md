@@ -1,7 +1,11 @@
 # Notes
 
 ## Open questions
-None.
+- May "My mind kept going back to…" be about a story that she has already told? The ticket asks for
+  the strongest memory of the day, and that can be an old story, as when the chalk wakes The First
+  Register again. Its title and its thought would then put that moment in the memoir a second time,
+  against SPEC.md's "each once" and rule 3. So she passes over moments, and takes the strongest name
+  or room.
 
 ## Rules that must always hold
 1. A memory surfaces only when its cues and the linked memories that are already awake give it
@@ -20,6 +24,8 @@ None.
    is just what that plan then does.
 10. If I take the advice every morning, a new story has come by the promised day.
 11. The notebook never changes my game or its file, except that taking advice changes today's plan.
+12. The line about what was on her mind is about a memory that really surfaced on that page's day.
+13. A page reads the same whenever I turn to it: that evening, weeks later or after a restart.
 
 ## Other rules
 - A link counts as used if both of its ends surfaced that day, whichever woke the other.
@@ -29,7 +35,14 @@ None.
 - The game goes on after the last story, and there's no way to lose.
 - A day is settled when it begins, so quitting during its replay keeps it, and its page.
 - A moment is written on the first evening after it surfaces. So that she still writes every evening,
-  each page has a line or two about the day itself, which tell no memory.
+  each page has a line or two about the day itself, which tell no moment.
+- On an evening with no new story she writes "My mind kept going back to", a memory's full name and
+  its thought. A room's "The" becomes "the". It's the name or room with the greatest sum as it
+  surfaced, and of equals the first to surface. The same one may come up on many evenings.
+- That line takes the place of the day's stock line, which stays if she has nothing to write about.
+  Once the book is done, it follows "The book is done…". Pages from old saves have it too. It's no
+  story, so it turns up no keepsake, and counts neither at the top nor in the notebook.
+- Turning a page takes under half a second, even after a year.
 - A day's page is in the memoir from dusk, and only a day that has a page can be looked back at.
 - Looking back shows that day's dusk: its name, the things left, the classroom, the stories told and
   the keepsakes found by then, and the links before that night. All that surfaced is lit, and the
