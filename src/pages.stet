@@ -1,5 +1,7 @@
 // Puts each evening's page of the memoir into words.
 import ./game { Game }
+import ./memories { Memory }
+import ./musing
 import ./routine { Hour, Weekday }
 import ./stories
 
@@ -34,11 +36,27 @@ pub fn page(game: Game, day: Size) -> List<Paragraph> {
     )
   } else if is_finished {
     paragraphs.push(:prose("The book is done, so I only sat and enjoyed the company."))
-  } else if moments.is_empty() {
+  }
+
+  if not moments.is_empty() { return paragraphs }
+  if musing.on_her_mind(game, day) is some(memory) {
+    paragraphs.push(:prose(line_about(memory)))
+  } else if not is_finished {
     paragraphs.push(:prose(quiet_evenings[day % quiet_evenings.size]))
   }
 
   paragraphs
+}
+
+fn line_about(memory: Memory) -> Text {
+  words = stories.words(memory)
+  name: Text = if words.title.strip_prefix("The ") is some(room) {
+    "the {room}"
+  } else {
+    words.title
+  }
+
+  "My mind kept going back to {name}. {words.thought}"
 }
 
 fn opening(game: Game, day: Size) -> Text {
