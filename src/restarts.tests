@@ -21,6 +21,11 @@ fn press(process: HostProcess, keys: Str, expected: Str) {
   expect becomes_true(2s, () => screen(process).contains(expected))
 }
 
+// Drops the borders and the line breaks, so that a line which wraps reads as one.
+fn unwrapped(process: HostProcess) -> Text {
+  screen(process).replace("│", " ").words().list().join(" ")
+}
+
 fn saved_game() -> Game {
   bytes.try_decode<Game>(read_file_bytes("ada") else panic("no file")) else panic("not a game")
 }
@@ -73,14 +78,9 @@ test "an earlier day can be traced after a restart" with scenarios {
     second = start_command("ada", has_terminal: true)
     press(second, "m{left}g", "Looking back at Tuesday, day 2")
     press(second, "{up}{left}\r", "How she came to Tom")
-    expect screen(second)
-      .replace("│", " ")
-      .words()
-      .list()
-      .join(" ")
-      .contains(
-        "Noon Harbour 40 of 40 ← the gulls 40 Afternoon Room Four 60 of 40 ← chalk 60 Tom 72 of 40 ← Room Four 50 + Harbour 22"
-      )
+    expect unwrapped(second).contains(
+      "Noon Harbour 40 of 40 ← the gulls 40 Afternoon Room Four 60 of 40 ← chalk 60 Tom 72 of 40 ← Room Four 50 + Harbour 22"
+    )
   })
 }
 
@@ -121,6 +121,45 @@ test "looking back shows only the stories that had been told by then" with scena
 
     press(player, "g\r", "Monday, day 15")
     expect screen(player).contains("12 of 12 stories")
+  })
+}
+
+// Returns the page on the screen, without the keys below it.
+fn open_page(process: HostProcess) -> Text { screen(process).lines()[..23].join("\n") }
+
+test "a page reads as it did that evening, weeks later and after a restart" with scenarios {
+  run_as_written()
+  scenarios.run(main.main, autostart: false, () => {
+    first = start_command("ada", has_terminal: true)
+    press(first, "\r \r\r\r", "The First Register")
+    expect not screen(first).contains("My mind kept going back")
+    press(first, "\r{up}{right}{right}{right} \r\r\r", "Tuesday evening, day 2")
+    that_evening = open_page(first)
+    expect that_evening.contains("My mind kept going back to Tom Trewin. Back row. All elbows.")
+    press(first, "\r" + "\r\r\r\r".repeat(20), "Tuesday, day 23")
+    first.type_text("q")
+    expect first.wait_for_exit(1s) == 0
+    file = read_file_bytes("ada")
+
+    second = start_command("ada", has_terminal: true)
+    press(second, "m{left.repeat(20)}", "Tuesday evening, day 2 ")
+    expect open_page(second) == that_evening
+    scenarios.wait(2s)
+    second.type_text("q")
+    expect second.wait_for_exit(1s) == 0 and read_file_bytes("ada") == file
+  })
+}
+
+test "the first release's finished game has the line, after the book is done" with scenarios {
+  run_as_written()
+  scenarios.run(main.main, autostart: false, files: [("ada", copy two_weeks)], () => {
+    player = start_command("ada", has_terminal: true)
+    press(player, "{down}x{up}{left.repeat(3)} ", "scent pipe")
+    press(player, "\r\r", "She recalled 1 memory.")
+    press(player, "\r", "Monday evening, day 15")
+    expect unwrapped(player).contains(
+      "Somebody had left an old pipe in the kitchen. The book is done, so I only sat and enjoyed the company. My mind kept going back to Father. His boots by the door, grey with dust."
+    )
   })
 }
 

@@ -289,6 +289,15 @@ test "the evening's page tells the story, and what has turned up" {
   expect screen.contains("New in your basket: a class photograph.")
 }
 
+test "the line about what was on her mind isn't a story, and turns up nothing" {
+  var player = Player()
+  screen = player.press("{up}{left} \r\r\r")
+  expect screen.contains("My mind kept going back to the harbour. Tar, rope, and forty masts.")
+  expect not screen.contains("New in your basket") and not screen.contains("✿")
+  expect player.press("\r").contains("0 of 12") and player.app.game.basket().size == 4
+  expect not player.press("n").contains("told on day")
+}
+
 test "the memoir's pages turn, as far as yesterday" {
   var player = Player()
   expect player.press("m").contains("The pages are all blank")
@@ -498,6 +507,33 @@ fn Player.study_today(edit self, studied: [Memory]) -> List<Text> {
   shown
 }
 
+// Returns the words of the page on the screen, as far as any keepsakes that have turned up.
+fn page_words(screen: Str) -> Text {
+  words = unwrapped(screen.lines()[..22].join("\n"))
+  words.cut_text(" New in your basket").0
+}
+
+// Lives today's plan, and returns the words of that evening's page.
+fn Player.read_today(edit self) -> Text {
+  words = page_words(@press("\r\r\r"))
+  _ = @press("\r")
+  words
+}
+
+// Turns back through the whole memoir, and then forward again.
+fn Player.expect_pages(edit self, evenings: [Text]) {
+  _ = @press("m")
+  for evening in reverse evenings {
+    expect page_words(@press("")) == evening
+    _ = @press(left)
+  }
+
+  for evening in evenings {
+    expect page_words(@press("")) == evening
+    _ = @press(right)
+  }
+}
+
 // The first release wrote this, after the walkthrough.
 const two_weeks: [u8] = embed "golden/two_weeks.save"
 
@@ -521,6 +557,18 @@ test "every day of the first release's file looks back just as it was at dusk" {
   }
 }
 
+test "every page of the first release's file reads just as it would have that evening" {
+  var first = Player(), evenings = List<Text>()
+  for keepsakes in walkthrough {
+    lay_out(edit first.app.game, keepsakes)
+    evenings.push(first.read_today())
+  }
+
+  expect evenings.count(page => page.contains("My mind kept going back")) == 4
+  var later = Player(bytes.try_decode<Game>(two_weeks) else panic("it doesn't open"))
+  later.expect_pages(evenings)
+}
+
 test "any day of any game looks back just as it was at dusk" (days: SomeDays, memory: Memory) {
   set_time_limit(120s)
   var player = Player(), dusks = List<List<Text>>()
@@ -535,6 +583,17 @@ test "any day of any game looks back just as it was at dusk" (days: SomeDays, me
     expect [player.study(memory)] == dusk
     _ = player.press("g{left}")
   }
+}
+
+test "any page of any game reads just as it did that evening" (days: SomeDays) {
+  set_time_limit(120s)
+  var player = Player(), evenings = List<Text>()
+  for picks in days {
+    lay_out_anyhow(edit player.app.game, picks)
+    evenings.push(player.read_today())
+  }
+
+  player.expect_pages(evenings)
 }
 
 test "no run of keys changes anything while looking back" (stage: u8, choices: KeyChoices) {
