@@ -6,12 +6,17 @@ import ./garden { Garden }
 import ./keepsakes { Keepsake }
 import ./memories { Memory }
 import ./outlook { Outlook }
+import ./pages { Paragraph }
 import ./replay { Replay }
 import ./routine { Hour, Place, Weekday }
 
+// It's worked out once, as it's turned to, since that may live all the days before it again.
+pub data Page { day: Size, paragraphs: List<Paragraph> }
+
 // A page that covers the board.
-// `evening` is the page that she has just written, and `memoir` is any day's.
-pub type Sheet = help | chain(Memory) | evening | memoir(Size)
+// `evening` is the page that she has just written, and `memoir` is any day's, or none if it's
+// blank.
+pub type Sheet = help | chain(Memory) | evening(Page) | memoir(Page?)
 
 pub type Keeping = no_file | saved | failed(Text)
 
@@ -130,11 +135,19 @@ pub fn App.page_count(self) -> Size {
   if @replay is some(playing) and not playing.is_over() { @shown_day() } else { @game.today() }
 }
 
+fn App.page(self, day: Size) -> Page { Page { day, paragraphs: pages.page(@game, day) } }
+
+pub fn App.open_evening(edit self) { @sheet = :evening(@page(@shown_day())) }
+
 // Opens the memoir at its last page.
-pub fn App.open_memoir(edit self) { @sheet = :memoir(max(@page_count() - 1, 0)) }
+pub fn App.open_memoir(edit self) {
+  @sheet = :memoir(Size.of(@page_count() - 1).map(last => @page(last)))
+}
 
 pub fn App.turn_page(edit self, by: Int) {
-  if @sheet is :memoir(day) and 0 <= day + by < @page_count() { @sheet = :memoir(day + by) }
+  if @sheet is :memoir(some(open)) and 0 <= open.day + by < @page_count() {
+    @sheet = :memoir(@page(open.day + by))
+  }
 }
 
 // Opens the garden as it was at that day's dusk.
@@ -182,7 +195,7 @@ pub fn App.open_story(edit self) {
   notebook = @notebook else return
   Outlook { story, prospect } = notebook.outlooks[notebook.chosen]
   if prospect is :told(day) {
-    @sheet = :memoir(day)
+    @sheet = :memoir(@page(day))
   } else {
     (@looking_at, @is_walking) = (story, true)
   }

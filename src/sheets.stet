@@ -1,6 +1,6 @@
 // The pages that cover the board: the help, a traced chain and the memoir.
 import extra/term_ui as ui
-import ./app { App, Sheet }
+import ./app { App, Page, Sheet }
 import ./captions
 import ./game { Game }
 import ./inks { key_line }
@@ -47,21 +47,21 @@ pub fn show(edit app: App, sheet: Sheet) {
       )
       key_line([("↑↓", "scroll"), ("Enter", "back")])
     }
-    :evening => {
-      paper(heading(app.shown_day()), () => {
-        show_page(app.game, app.shown_day())
-        show_finds(app.game, app.shown_day())
+    :evening(page) => {
+      paper(heading(page.day), () => {
+        show_page(page)
+        show_finds(app.game, page.day)
       })
 
       key_line([("↑↓", "scroll"), ("Enter", "next morning"), ("Esc", "back to the garden")])
       if ui.is_pressed(:enter) { app.wake_up() }
     }
-    :memoir(day) => {
+    :memoir(open) => {
       var keys: List<(Str, Str)> = [("←→", "turn the page"), ("↑↓", "scroll"), ("Enter", "back")]
-      if day < app.page_count() {
-        paper(heading(day), () => show_page(app.game, day))
+      if open is some(page) {
+        paper(heading(page.day), () => show_page(page))
         keys.insert(2, ("g", "look back at this day"))
-        if ui.is_pressed(:char('g')) { app.look_back(day) }
+        if ui.is_pressed(:char('g')) { app.look_back(page.day) }
       } else {
         paper("Her memoir", () => ui.text("The pages are all blank. She writes in the evenings."))
       }
@@ -89,8 +89,8 @@ fn paper(title: Str, paragraphs: fn()) {
 
 fn heading(day: Size) -> Text { "{Weekday.of_day(day).label} evening, day {day + 1}" }
 
-fn show_page(game: Game, day: Size) {
-  for paragraph in pages.page(game, day) {
+fn show_page(page: Page) {
+  for paragraph in page.paragraphs {
     match paragraph {
       :heading(title) => ui.label("✿ {title}", style: inks.blossom)
       :prose(text) => ui.text(text, style: inks.musing)

@@ -142,7 +142,7 @@ fn dusk(edit app: App, playing: Replay) {
   board(app, lit_scene(app, playing), captions.day_summary(app, playing))
   key_line([("Enter", "read her page"), ("g", "trace in the garden"), ("q", "quit")])
 
-  if ui.is_pressed(:enter) { app.sheet = :evening }
+  if ui.is_pressed(:enter) { app.open_evening() }
   if ui.is_pressed(:char('g')) { app.is_walking = true }
 }
 

@@ -786,7 +786,8 @@ test "Enter opens the page of the day that a story was told" {
   for story in memories.moments {
     expect player.press("").contains("▸ ✿ {story.label}")
     _ = player.press("\r")
-    expect player.app.sheet is :memoir(day) and player.app.game.memoir.page(day).has(story)
+    expect player.app.sheet is :memoir(some(open))
+      and player.app.game.memoir.page(open.day).has(story)
     _ = player.press("\r{down}")
   }
 }

@@ -9,13 +9,6 @@ import ./running { Running }
 // The slowest takes under 100 ms.
 const longest_wait = 500ms
 
-fn press_in_time(edit program: Running, keys: Str, text: Str) {
-  start = Clock.monotonic()
-  program.press(keys, text)
-  wait = Clock.monotonic() - start
-  if wait > longest_wait { panic("{text} took {wait}") }
-}
-
 fn main() {
   var game = Game.new()
   while game.memoir.missing().size > 2 {
@@ -34,8 +27,8 @@ fn main() {
     io.save("ada.save", bytes.encode(game))
     var program = Running(is_saved: true)
     program.press("", "day {game.today() + 1}")
-    press_in_time(edit program, "n", "out of reach for now")
-    press_in_time(edit program, "h", "A new story by")
+    program.press_within(longest_wait, "n", "out of reach for now")
+    program.press_within(longest_wait, "h", "A new story by")
     program.quit("q")
     _ = game.live_day()
   }

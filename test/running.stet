@@ -38,6 +38,13 @@ pub fn Running.press(edit self, keys: Str, text: Str) {
   }
 }
 
+pub fn Running.press_within(edit self, limit: Duration, keys: Str, text: Str) {
+  start = Clock.monotonic()
+  @press(keys, text)
+  wait = Clock.monotonic() - start
+  if wait > limit { panic("{text} took {wait}") }
+}
+
 // Types the keys, which have to end the program cleanly.
 pub fn Running.quit(edit self, keys: Str) {
   terminal = Exec.stream(@child, :input) else panic("it has no terminal")

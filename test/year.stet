@@ -1,4 +1,5 @@
-// Looks back at the last day of a busy year in the built program, which is the slowest to work out.
+// Turns to the last days of a busy year in the built program, which are the slowest to work out,
+// and looks back at one.
 import bytes
 import io
 import /src/game { Game }
@@ -6,8 +7,9 @@ import /src/reachability { walkthrough }
 import /src/routine { Hour }
 import ./running { Running }
 
-// It takes about 20 ms. This leaves room for a slow or busy machine.
-const longest_wait = 1s
+// Each takes about 20 ms. These leave room for a slow or busy machine.
+const longest_turn = 500ms
+const longest_look_back = 1s
 
 fn main() {
   var game = Game.new()
@@ -23,13 +25,11 @@ fn main() {
   io.save("ada.save", bytes.encode(game))
   var program = Running(is_saved: true)
   program.press("", "day 366")
-  program.press("m", "evening, day 365")
-
-  start = Clock.monotonic()
-  program.press("g", "Looking back at Monday, day 365")
-  wait = Clock.monotonic() - start
-  if wait > longest_wait { panic("looking back took {wait}") }
-
+  program.press_within(longest_turn, "m", "evening, day 365")
+  program.press("", "My mind kept going back")
+  program.press_within(longest_turn, "\x1b[D", "evening, day 364")
+  program.press_within(longest_turn, "\x1b[C", "evening, day 365")
+  program.press_within(longest_look_back, "g", "Looking back at Monday, day 365")
   program.press("\r", "How she came to Room Four")
   program.quit("q")
 }
