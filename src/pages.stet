@@ -19,6 +19,11 @@ const quiet_evenings: List<Text> = [
 pub fn page(game: Game, day: Size) -> List<Paragraph> {
   require day < game.today()
 
+  // An evening with no new story ends with what was on her mind that day.
+  claim if game.memoir.page(day).is_empty() and musing.on_her_mind(game, day) is some(memory) {
+    result.last() == :prose(line_about(memory))
+  }
+
   moments = game.memoir.page(day)
   var paragraphs: List<Paragraph> = [:prose(opening(game, day))]
   for moment in moments {
