@@ -107,7 +107,7 @@ pub proof fn keeps_up(better: Record, worse: Record, count: Int) {
 
     // The prover doesn't need these two, which spell out the argument.
     prove is_settled(better.links, better.cues, more, next.hour)
-    prove is_awake(more, next.memory)
+    prove is_awake(more, next.memory)  // A settled hour leaves nothing that strong asleep.
   }
 }
 

@@ -28,6 +28,7 @@ pub fn Awake.by_nightfall(garden: Garden, cues: [Cue]) -> Awake {
 
   var awake = Awake { flags: [false; memory_count], recalls: proof_only([]) }
   for done, hour in Hour.all {
+    // Nothing has woken without enough strength, and nothing that had enough was missed.
     invariant is_earned(garden.links, cues, awake.recalls)
     invariant every past: Hour {
       if Int(past) < done {
