@@ -31,6 +31,8 @@ To start, press Enter to close the help, Space to leave the chalk in the kitchen
   needs. It stays awake until night, so the order of the day matters.
 - A link whose two ends both surfaced gains 10 overnight, up to 50. Any other loses 2, down to 10.
 - Most stories turn up a new keepsake.
+- On an evening with no new story, she writes a line about the name or room that surfaced most
+  strongly that day.
 
 ## What's proved
 - **Leaving things.** A day has at most three keepsakes, each in one place, no two in the same place,
@@ -50,6 +52,10 @@ To start, press Enter to close the help, Space to leave the chalk in the kitchen
   else in your game. That the keys there change nothing is only tested.
 - **The memoir.** An evening adds just the moments that surfaced that day and hadn't been told. No
   moment is in it twice, and other days keep the stories that they had.
+- **What was on her mind.** The memory that she chooses really surfaced on that page's day, and is
+  never a story. No name or room surfaced with a greater sum, or earlier with the same, and she has
+  none only if no name or room surfaced. The plans up to that day decide it, so later days can't
+  change it. A page with no new story ends with the line about it. The line's words are only tested.
 - **Nights.** Each day passes exactly one night, in which used links grow and the others fade, by the
   numbers above. No link is ever removed. Stronger links never wake fewer memories, or wake one later.
 - **You can always finish.** From any game, at most twenty more days reach every story: wait for a
@@ -89,7 +95,10 @@ turned up. That check is proved to pass every game that could have been played, 
   story can come, and that from a new game it finishes the book within sixteen days (it takes 13).
 - That the notebook and its advice open within half a second after a year. They take under 0.1 s.
 - That dusk's counts of the links that grow and fade match the next morning's garden.
-- The words of each page, including that it prints just its own evening's stories.
+- The words of each page, including that it prints just its own evening's stories, when it has a
+  stock line, and that an evening with a new story has no line about what was on her mind.
+- That a whole page reads the same that evening, weeks later, after a restart and from an old save.
+- That a page turns within half a second after a year. It takes about 30 ms.
 - That a save is checked against what the file really holds, reaches the disk and reads back, through
   failing disks and power cuts, and with two copies that play on one file. A file from the first
   release still opens, and a folder, a pipe or a device is refused at once.
