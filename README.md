@@ -47,33 +47,33 @@ To start, press Enter to close the help, Space to leave the chalk in the kitchen
   has no step missing or needless. Each step has the hour that its memory surfaced in, and just the
   cues and links that woke it, with their real numbers. A near miss has those of its best hour.
   The latest day, as it's worked out again after a restart, is the very one that she lived.
-- **Looking back.** Any earlier morning, as it's worked out again, is the very game that began that
-  day, and the day that's opened for tracing is the one that it led to. Opening it changes nothing
-  else in your game. That the keys there change nothing is only tested.
+- **Looking back.** Any earlier day opens just as she lived it, and opening it changes nothing in
+  your game. That the keys there change nothing is only tested.
 - **The memoir.** An evening adds just the moments that surfaced that day and hadn't been told. No
   moment is in it twice, and other days keep the stories that they had.
-- **What was on her mind.** The memory that she chooses really surfaced on that page's day, and is
-  never a story. No name or room surfaced with a greater sum, or earlier with the same, and she has
-  none only if no name or room surfaced. The plans up to that day decide it, so later days can't
-  change it. A page with no new story ends with the line about it. The line's words are only tested.
+- **What was on her mind.** She chooses the strongest name or room that surfaced on that page's day,
+  and of equals the first. She never chooses a story, even a stronger one. Later days can't change
+  her choice. If any name or room surfaced, a page with no new story ends with the line about it.
+  The line's words, and that no other page has such a line, are only tested.
 - **Nights.** Each day passes exactly one night, in which used links grow and the others fade, by the
   numbers above. No link is ever removed. Stronger links never wake fewer memories, or wake one later.
 - **You can always finish.** From any game, at most twenty more days reach every story: wait for a
-  Monday, and follow the walkthrough in src/reachability.stet. The compiler plays that once from the
-  faintest garden and a blank memoir, and the proof shows that no game does worse.
-- **The notebook.** Each of the twelve stories gets the first of its five answers that's true. "Could
-  come" has the first of the seven days on which any plan from today's basket would bring it, with
-  nothing left until then, and "out of reach" means that there's none. The quick trial that it
-  searches with wakes just what a real day does. The day that's worked out for "As planned" is the
-  very one that the plan then gives.
+  Monday, and follow the walkthrough in src/reachability.stet.
+- **The notebook.** Each story gets the first of these that's true: it's told, it waits for the story
+  that turns up its keepsake, it could come today, it could come in the next six days, or it's out
+  of reach for now. "Could come" names the first day on which some plan from today's basket would
+  bring it, if you left nothing until then. So tending the links may bring a story sooner, even one
+  that's out of reach. "As planned", on a morning's walk, is just what your plan then does.
 - **Advice.** There's advice until the book is done, and working it out always ends and never
-  crashes. Its plan is allowed, and no allowed plan brings more stories today. It promises today just
-  if a story can come today, and otherwise a day at most twenty days off, and no later than any
-  "could come". If it's taken every morning, the promise is never put off, and a new story has come
-  by that evening. Opening the notebook, choosing or opening a story and asking for advice leave
-  your game as it was, and taking advice changes only today's plan.
+  crashes. You can lay out its plan, and no plan that you could lay out brings more stories today.
+  If a story can come today, it promises today. Otherwise it promises a day at most twenty days off,
+  and no later than any "could come". Take it every morning, and a new story comes by the promised
+  day, which is never put off meanwhile. Opening the notebook, choosing or opening a story and
+  asking for advice leave your game as it was, and taking advice changes only today's plan.
 - **Saving.** The days' plans decide the garden and the memoir. The check before a save passes only
-  a missing file, or this same game no further on, whose every day and story the save would keep.
+  if the file is missing, or holds this same game on the same day or an earlier one, so that no
+  saved day or story would be lost. It doesn't protect the plan for a day that hasn't begun: if two
+  copies are on the same morning, the last to save replaces the other's plan.
 
 The proofs take the tables of needs, pulls, places and links as given, and assume that memory doesn't
 run out. They stop at the game's own values, short of the screen and the disk.
