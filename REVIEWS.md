@@ -31,3 +31,31 @@ All of it was in the built program, on a terminal.
 
 Deleting the file, or putting an older save in its place, and then pressing q loses the later days
 unasked. NOTES.md has that as settled.
+
+## 2027-01-08, a second look, where the first didn't
+No bug found. The four points above are still for the owner.
+
+### What I tried
+All of it was in the built program, on a terminal.
+- Saves written by five earlier builds, from the first release on: fifteen games of 30 days. Each
+  opened on the same morning. Every page read as it had in the old build but for the new line, no
+  evening with a story changed, and reading left the file the same.
+- A read-only or unreadable file, a folder that can't be written, listed or entered, and a save that
+  runs out of room part-way. Each was refused, warned of or saved, and no file was damaged. Once there
+  was room again, the day was saved with q's question still open. A private file stayed private.
+- That a plan is saved within half a second from each morning screen, in a small window and under a
+  held key, and at q, Ctrl-C, SIGINT, SIGHUP and SIGTERM.
+- 24 runs of 70 keys, typed one by one and then all at once: the same screen and the same file.
+- Scrolling at 80 by 24: a chain of 21 steps, and a page of three stories, turned to and from. A day
+  of 26 memories watched to its end, with the memoir, looking back and the help opened part-way.
+- The notebook and advice after a year's rest, with 7 to 11 stories told, on each weekday: 60 ms at most.
+- Odd arguments, redirected or closed input and output, other values of TERM and LANG, NO_COLOR, and
+  windows from 0 by 0 to 1,000 columns or rows.
+
+### For the owner to decide
+Both are about the half second before a plan is saved, and neither can lose a day or a story.
+1. **Ctrl-Z doesn't save first.** Leave the chalk and press Ctrl-Z at once. The file lacks the chalk
+   for as long as the game is suspended, though NOTES.md says "within half a second". It's saved on
+   `fg`, or when the terminal closes, so only a kill or a power cut would lose it.
+2. **A read-only save opens with no warning,** which comes only once a save has failed. Leave the
+   chalk and press q at once, and q doesn't ask. The program says that it can't save, and exits with 1.
