@@ -1,8 +1,9 @@
 // These tests run several copies of the real main on one simulated machine.
 import bytes
+import file_details
 import extra/tui
 import server/scenarios {
-  DiskFault, HostProcess, becomes_true, read_file_bytes, set_disk_fault, start_command,
+  DiskFault, HostProcess, becomes_true, read_file_bytes, set_disk_fault, start_command, write_file,
 }
 import ./game { Game }
 import ./main
@@ -283,5 +284,88 @@ test "q says why a save has failed, and not that the saved days are lost" with s
 
     set_disk_fault(:ok)
     press(player, "", "Everything is saved now.")
+  })
+}
+
+// Nothing was left on day 1, and it's the morning of day 2.
+fn second_morning() -> Game {
+  var game = Game.new()
+  _ = game.live_day()
+  game
+}
+
+fn set_writable(is_writable: Bool) {
+  file_details.chmod("ada", if is_writable { 0x1a4 } else { 0x124 })
+}
+
+fn open_second_morning(is_writable: Bool) -> HostProcess {
+  write_file("ada", bytes.encode(second_morning()))
+  set_writable(is_writable)
+  player = start_command("ada", has_terminal: true)
+  press(player, "", "Tuesday, day 2")
+  player
+}
+
+fn expect_to_reopen_with_chalk() {
+  player = start_command("ada", has_terminal: true)
+  press(player, "", "Tuesday, day 2")
+  expect screen(player).contains("porch") and screen(player).contains("✓chalk")
+  expect saved_game().plan.keepsake_at(:morning) == :chalk
+}
+
+test "q at once after a change asks if it can't be saved, and not once it can" with scenarios {
+  run_as_written()
+  scenarios.run(main.main, autostart: false, () => {
+    player = open_second_morning(is_writable: false)
+    press(player, " q", "Leave her?")
+    expect screen(player).contains("The latest changes aren't saved")
+    expect screen(player).contains("access is denied")
+    press(player, "n", "✓chalk")
+
+    set_writable(true)
+    player.type_text("q")
+    expect player.wait_for_exit(1s) == 0
+    expect_to_reopen_with_chalk()
+  })
+}
+
+test "q at once after taking advice asks if it can't be saved, and y leaves" with scenarios {
+  run_as_written()
+  scenarios.run(main.main, autostart: false, () => {
+    player = open_second_morning(is_writable: false)
+    press(player, "nh\rq", "Leave her?")
+    player.type_text("y")
+    expect player.wait_for_exit(1s) == 1 and player.stderr().contains("can't save the game")
+    expect read_file_bytes("ada") == bytes.encode(second_morning())
+  })
+}
+
+test "a read-only game can be read and left, with no warning and no question" with scenarios {
+  run_as_written()
+  scenarios.run(main.main, autostart: false, () => {
+    player = open_second_morning(is_writable: false)
+    scenarios.wait(each(0s, 1s))
+    player.type_text("m\rq")
+    expect player.wait_for_exit(1s) == 0
+    expect not ["Not saved", "Leave her?"].any(text => player.terminal_output().contains(text))
+  })
+}
+
+test "q at once after a change saves it, and doesn't ask" with scenarios {
+  run_as_written()
+  scenarios.run(main.main, autostart: false, () => {
+    player = open_second_morning(is_writable: true)
+    player.type_text(" q")
+    expect player.wait_for_exit(1s) == 0 and not player.terminal_output().contains("Leave her?")
+    expect_to_reopen_with_chalk()
+  })
+}
+
+test "Ctrl-C doesn't ask about a change that can't be saved" with scenarios {
+  run_as_written()
+  scenarios.run(main.main, autostart: false, () => {
+    player = open_second_morning(is_writable: false)
+    player.type_text(" \x03")
+    expect player.wait_for_exit(1s) == 1 and not player.terminal_output().contains("Leave her?")
   })
 }
