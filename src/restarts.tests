@@ -5,6 +5,8 @@ import extra/tui
 import server/scenarios {
   DiskFault, HostProcess, becomes_true, read_file_bytes, set_disk_fault, start_command, write_file,
 }
+import ./advice
+import ./app { App }
 import ./game { Game }
 import ./main
 import ./memories
@@ -367,5 +369,79 @@ test "Ctrl-C doesn't ask about a change that can't be saved" with scenarios {
     player = open_second_morning(is_writable: false)
     player.type_text(" \x03")
     expect player.wait_for_exit(1s) == 1 and not player.terminal_output().contains("Leave her?")
+  })
+}
+
+table Move    | keys: Str {
+  space       | " "
+  take_back   | "x"
+  take_advice | "nh\r"
+  next_place  | "\x1b[B"
+  whole_day   | "\r\r\r\r"
+}
+
+fn App.make(edit self, move: Move) {
+  match move {
+    :space => @leave_or_take_back()
+    :take_back => @take_back()
+    :take_advice => @take_advice(advice.this_morning(@game) else panic("the book isn't done"))
+    :next_place => @move_hour(1)
+    :whole_day => {
+      @begin_day()
+      @wake_up()
+    }
+  }
+}
+
+type Storage = working | read_only | full
+
+fn set_storage(storage: Storage) {
+  set_writable(storage is not :read_only)
+  set_disk_fault(if storage is :full { :full } else { :ok }, optional: true)
+}
+
+// Some moves that are typed together, after a pause in milliseconds, with the file in that state.
+data Burst { pause: Pause, storage: Storage, moves: Moves }
+type Pause = Int where 0 <= it <= 700
+type Moves = List<Move> where it.size <= 3
+type Bursts = List<Burst> where it.size <= 3
+
+// Plays the bursts, and types `last_keys` together with the last. Returns the game as it was
+// played.
+fn play(player: HostProcess, bursts: [Burst], last_keys: Str) -> Game {
+  var played = App { game: second_morning() }
+  for i, burst in bursts {
+    scenarios.wait(Duration.from_ms(burst.pause))
+    set_storage(burst.storage)
+    for move in burst.moves { played.make(move) }
+    keys = burst.moves.map(move => move.keys).join("")
+    player.type_text(if i == bursts.size - 1 { keys + last_keys } else { keys })
+    scenarios.wait(1ms)
+  }
+
+  played.game
+}
+
+// Somewhere to go between the last change and leaving.
+table Detour | keys: Str {
+  nowhere    | ""
+  garden     | "g"
+  notebook   | "n"
+  help       | "?"
+  memoir     | "m"
+  look_back  | "mg"
+}
+
+test "q asks just when leaving would lose something" (earlier: Bursts, last: Burst, detour: Detour)
+    with scenarios {
+  run_as_written()  // It chooses its own faults, and if a key were lost it would be another game.
+  scenarios.run(main.main, autostart: false, () => {
+    player = open_second_morning(is_writable: true)
+    played = play(player, earlier + [last], "{detour.keys}q")
+    if last.storage is :working or saved_game() == played {
+      expect player.wait_for_exit(1s) == 0 and saved_game() == played
+    } else {
+      press(player, "", "The latest changes aren't saved")
+    }
   })
 }
