@@ -26,6 +26,7 @@
 11. The notebook never changes my game or its file, except that taking advice changes today's plan.
 12. The line about what was on her mind is about a memory that really surfaced on that page's day.
 13. A page reads the same whenever I turn to it: that evening, weeks later or after a restart.
+14. Once a day has been played, q never loses a change without asking first.
 
 ## Other rules
 - A link counts as used if both of its ends surfaced that day, whichever woke the other.
@@ -73,5 +74,6 @@
 - Whatever isn't an ordinary file, or a link to one, is refused at once: one line says why, the exit
   status is 1, and nothing is written. A missing file starts a new game.
 - A file that holds a game which couldn't have been played is refused, and left as it is.
-- Once a day has been played, q asks first if anything couldn't be saved, and says why. Ctrl-C
+- q tries to save first. Once a day has been played, it asks if that fails, and says why. Ctrl-C
   doesn't ask.
+- A read-only file opens with no warning, which comes only once a change can't be saved.

@@ -56,10 +56,16 @@ fn State.save(edit self) {
   file.keep(@app.game) catch e { @app.keeping = :failed("{e}") }
 }
 
-// A day is saved as it begins, so that the next key, which may be q, knows whether that worked.
-fn is_time_to_save(game: Game) -> Bool {
+// Saves at intervals, as a day begins, and before the view gets a q, since that goes by whether the
+// latest save worked.
+fn State.save_when_due(edit self) {
   is_due = ui.every("save", save_interval)
-  ui.has_changed("day", "{game.today()}") or is_due
+  if ui.has_changed("day", "{@app.game.today()}") or is_due { @save() }
+
+  ui.intercept_keys(event => {
+    if event is :key(:char('q'), :plain) { @save() }
+    false
+  })
 }
 
 // Takes over the terminal, runs the view until it ends, and then puts the terminal back.
@@ -67,7 +73,7 @@ fn run_on_screen(edit state: State) -> ui.Ending {
   (ending, received) = terminal.full_screen(time_to_stop, screen => with ScreenIo = screen.io() {
     ui.run(edit state, screen_options, (edit draft, edit provider) => with ui.View = edit provider {
       view.show(edit draft.app)
-      if draft.file is not none and is_time_to_save(draft.app.game) { draft.save() }
+      if draft.file is not none { draft.save_when_due() }
     })
   })
 
