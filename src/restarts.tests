@@ -445,3 +445,17 @@ test "q asks just when leaving would lose something" (earlier: Bursts, last: Bur
     }
   })
 }
+
+test "q doesn't lose a change that undoes one whose save failed part-way" with scenarios {
+  run_as_written()
+  syncs = each(0..3)
+  scenarios.run(main.main, autostart: false, () => {
+    player = open_second_morning(is_writable: true)
+    set_disk_fault(:error_after(syncs), optional: true)
+    press(player, " ", "✓chalk")
+    scenarios.wait(600ms)
+    set_disk_fault(:ok)
+    player.type_text("xq")
+    expect player.wait_for_exit(1s) == 0 and saved_game() == second_morning()
+  })
+}
