@@ -44,6 +44,22 @@ test "failing disks and power cuts never lose a day that was saved" {
   expect SaveFile.open("ada").game.today() >= saved_days
 }
 
+test "whatever failed before it, a save that succeeds has put that game in the file" (
+  leaves_chalk: [Bool; 4],
+) {
+  var file = SaveFile.open("ada")
+  for is_left in leaves_chalk {
+    var game = Game.new()
+    if is_left { _ = game.leave(:morning, :chalk) }
+    has_failed = simulate(() => {
+      file.keep(game) catch _ { return true }
+      false
+    })
+
+    expect has_failed or Fs.files["ada"] == bytes.encode(game)
+  }
+}
+
 // The first release wrote this, after the walkthrough and with the handbell left out at noon.
 const two_weeks: [u8] = embed "golden/two_weeks.save"
 
