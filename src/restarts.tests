@@ -459,3 +459,15 @@ test "q doesn't lose a change that undoes one whose save failed part-way" with s
     expect player.wait_for_exit(1s) == 0 and saved_game() == second_morning()
   })
 }
+
+test "q doesn't ask once a change that couldn't be saved has been taken back" with scenarios {
+  run_as_written()
+  storage = each(Storage.read_only, :full)
+  scenarios.run(main.main, autostart: false, () => {
+    player = open_second_morning(is_writable: true)
+    set_storage(storage)
+    press(player, " ", "Not saved")
+    player.type_text("xq")
+    expect player.wait_for_exit(1s) == 0 and saved_game() == second_morning()
+  })
+}

@@ -20,8 +20,9 @@ Problem is Shown {
   }
 }
 
-// `game` is what the file held when this program last read or wrote it.
-pub type SaveFile { path: Path, pub readonly game: Game }
+// `game` is what the file held when this program last read or wrote it. It `is_in_doubt` once a
+// save has failed part-way, since that may still have replaced the file.
+pub type SaveFile { path: Path, pub readonly game: Game, is_in_doubt: Bool = false }
 
 // Reads the game, or starts one if there's no file. Creating the file at once tells the player now,
 // and not after an hour's play, if it can't be written.
@@ -42,16 +43,21 @@ pub fn SaveFile.open(path: Path) -> SaveFile {
 // Saves any change, unless that would erase a day that another copy of the program has saved.
 pub fn SaveFile.keep(edit self, game: Game) {
   claim @game == if succeeds { game } else { old @game }
-  claim if succeeds and game != old @game {
+  claim if succeeds and (game != old @game or old @is_in_doubt) {
     io.update returned _ and replacement(game: game) returned _
   }
 
   claim never uses files except [io.update]
 
-  if game == @game { return }
+  if game == @game and not @is_in_doubt { return }
 
-  io.update(@path, wait: longest_wait, contents => replacement(contents, @game, game))
-  @game = game
+  io.update(@path, wait: longest_wait, contents => {
+    encoded = replacement(contents, @game, game)
+    @is_in_doubt = true
+    encoded
+  })
+
+  (@game, @is_in_doubt) = (game, false)
 }
 
 // Returns the bytes to put in place of a file's contents. `expected` is what it probably holds.
