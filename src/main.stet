@@ -22,6 +22,10 @@ claim never uses files except [
   SaveFile.keep,
 ]
 
+// However large a file is, no more of it is read than a saved game could hold.
+claim before io.File.read_all(max_bytes: limit) { limit == 10_000_000 }
+claim before io.update(max_bytes: limit) { limit == 10_000_000 }
+
 // No key works during a save, so it mustn't wait for another copy until the next one is due.
 claim before io.update(wait: limit) { limit < save_interval }
 

@@ -130,6 +130,16 @@ test "a copy that's behind, or has played another day, doesn't save over the oth
   expect SaveFile.open("ada").game == two_days()
 }
 
+test "a large file that isn't a game is neither opened nor saved over" {
+  run_as_written()
+  var file = SaveFile.open("ada"), contents = each(List<u8>(), bytes.encode(Game.new()))
+  contents.grow_to(each(10_000_000, 10_000_001), 0)
+  Fs.files["ada"] = contents
+  expect SaveFile.open("ada") fails Problem.not_a_game
+  expect file.keep(two_days()) fails Problem.changed_elsewhere
+  expect Fs.files["ada"] == contents
+}
+
 test "a pipe that takes the file's place is neither read nor saved over" {
   run_as_written()
   var file = SaveFile.open("ada")
