@@ -27,6 +27,7 @@
 12. The line about what was on her mind is about a memory that really surfaced on that page's day.
 13. A page reads the same whenever I turn to it: that evening, weeks later or after a restart.
 14. Once a day has been played, q never loses a change without asking first.
+15. A file that isn't a saved game is refused in one line and left as it is, however large it is.
 
 ## Other rules
 - A link counts as used if both of its ends surfaced that day, whichever woke the other.
@@ -73,6 +74,8 @@
 - A copy of the game won't save over days that another copy has saved, or over any other file.
 - Whatever isn't an ordinary file, or a link to one, is refused at once: one line says why, the exit
   status is 1, and nothing is written. A missing file starts a new game.
+- A file that's over the size limit is refused within half a second, and its size makes no difference
+  to the memory used. A game that outgrew the limit wouldn't be saved, since it couldn't be opened.
 - A file that holds a game which couldn't have been played is refused, and left as it is.
 - q tries to save first. Once a day has been played, it asks if that fails, and says why. Ctrl-C
   doesn't ask.

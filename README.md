@@ -8,8 +8,9 @@ fills a classroom.
     stet build
     tmp/main ada.save
 
-The game is kept in that file, and carries on from it. With no file, nothing is saved. It needs a
-UTF-8 terminal of at least 80 by 24.
+The game is kept in that file, and carries on from it. With no file, nothing is saved. A file of
+more than 10,000,000 bytes isn't a saved game, and is refused. The game needs a UTF-8 terminal of at
+least 80 by 24.
 
 | Key | What it does |
 |-|-|

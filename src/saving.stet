@@ -8,6 +8,9 @@ import ./history
 // How long a save waits for another copy of the program to finish its own.
 const longest_wait = 200ms
 
+// A larger file isn't a saved game. A busy day adds about 24 bytes.
+const max_bytes = 10_000_000
+
 pub type Problem = not_ordinary | not_a_game | changed_elsewhere
 
 Problem is Shown {
@@ -36,7 +39,11 @@ pub fn SaveFile.open(path: Path) -> SaveFile {
     fail Problem.not_ordinary
   }
 
-  game = bytes.try_decode<Game>(file.read_all()) else fail Problem.not_a_game
+  contents = file.read_all(max_bytes) catch io.Error { reason: :too_large, .. } {
+    fail Problem.not_a_game
+  }
+
+  game = bytes.try_decode<Game>(contents) else fail Problem.not_a_game
   SaveFile { path, game }
 }
 
@@ -51,11 +58,16 @@ pub fn SaveFile.keep(edit self, game: Game) {
 
   if game == @game and not @is_in_doubt { return }
 
-  io.update(@path, wait: longest_wait, contents => {
+  var was_read = false
+  io.update(@path, max_bytes, wait: longest_wait, contents => {
     encoded = replacement(contents, @game, game)
-    @is_in_doubt = true
+    (was_read, @is_in_doubt) = (true, true)
     encoded
-  })
+  }) catch io.Error(e) {
+    // Once the file has been read, it's the new save that's too large.
+    if e.reason is :too_large and not was_read { fail Problem.changed_elsewhere }
+    fail e
+  }
 
   (@game, @is_in_doubt) = (game, false)
 }
