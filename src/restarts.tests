@@ -471,3 +471,23 @@ test "q doesn't ask once a change that couldn't be saved has been taken back" wi
     expect player.wait_for_exit(1s) == 0 and saved_game() == second_morning()
   })
 }
+
+const ctrl_z = "\x1a"
+
+// A scene soon resumes it unasked, so test/suspend.stet tries a real shell too.
+fn is_suspended(process: HostProcess) -> Bool {
+  screen(process).is_blank() and process.exit_code() is none
+}
+
+test "Ctrl-Z suspends a game that can't be saved, which warns of it on coming back" with scenarios {
+  run_as_written()
+  scenarios.run(main.main, autostart: false, () => {
+    player = open_second_morning(is_writable: false)
+    player.type_text(" {ctrl_z}")
+    scenarios.wait(1ms)
+    expect is_suspended(player) and not player.terminal_output().contains("Leave her?")
+
+    press(player, "", "Tuesday, day 2")
+    expect screen(player).contains("Not saved") and screen(player).contains("✓chalk")
+  })
+}

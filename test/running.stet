@@ -10,21 +10,23 @@ pub type Running { child: exec.Child, screen: tui.Pane }
 // With `is_saved`, the game is kept in the file ada.save.
 pub fn Running.new(is_saved: Bool) -> Running {
   program = settings.program("PROGRAM") else panic("PROGRAM isn't set")
+  if is_saved { on_terminal("{program} ada.save") } else { on_terminal("{program}") }
+}
+
+// Starts a shell with job control, to type the program's name into.
+pub fn Running.shell() -> Running { on_terminal("sh -i") }
+
+fn on_terminal(command: exec.Command) -> Running {
   options = exec.Start {
     input: :terminal,
     output: :terminal,
+    error: :terminal,
     rows: 24,
     columns: 80,
     input_permit: exec.any_input(),
   }
 
-  start = if is_saved {
-    exec.start("{program} ada.save", options)
-  } else {
-    exec.start(program, options)
-  }
-
-  :started(child) = take start else panic("it didn't start")
+  :started(child) = exec.start(command, options) else panic("it didn't start")
   Running { child, screen: tui.Pane.new(80, 24, 0) }
 }
 
