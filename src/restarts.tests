@@ -1,6 +1,7 @@
 // These tests run several copies of the real main on one simulated machine.
 import bytes
 import file_details
+import sim
 import extra/tui
 import server/scenarios {
   DiskFault, HostProcess, becomes_true, read_file_bytes, set_disk_fault, start_command, write_file,
@@ -489,5 +490,38 @@ test "Ctrl-Z suspends a game that can't be saved, which warns of it on coming ba
 
     press(player, "", "Tuesday, day 2")
     expect screen(player).contains("Not saved") and screen(player).contains("✓chalk")
+  })
+}
+
+type Parting = idle | suspend | interrupt | terminate | hang_up
+
+test "however the player stops, a change that can be saved is in the file within half a second" (
+  earlier: Bursts,
+  last: Burst,
+  detour: Detour,
+) with scenarios {
+  run_as_written()
+  sim.set_max_delay(0ms)  // It times the saves.
+  parting = each(Parting.all)
+  scenarios.run(main.main, autostart: false, () => {
+    player = open_second_morning(is_writable: true)
+    key = match parting {
+      :suspend => ctrl_z
+      :interrupt => "\x03"
+      :idle | :terminate | :hang_up => ""
+    }
+
+    played = play(player, earlier + [Burst { ..last, storage: :working }], detour.keys + key)
+    match parting {
+      :idle => scenarios.wait(500ms)
+      :suspend => expect is_suspended(player)
+      :interrupt => expect player.wait_for_exit(500ms) == 130
+      :terminate | :hang_up => {
+        player.signal(if parting is :terminate { :term } else { :hup })
+        expect player.wait_for_exit(500ms) is not none
+      }
+    }
+
+    expect saved_game() == played
   })
 }
