@@ -28,6 +28,7 @@
 13. A page reads the same whenever I turn to it: that evening, weeks later or after a restart.
 14. Once a day has been played, q never loses a change without asking first.
 15. A file that isn't a saved game is refused in one line and left as it is, however large it is.
+16. A change that can be saved reaches the file within half a second, even if I suspend the game.
 
 ## Other rules
 - A link counts as used if both of its ends surfaced that day, whichever woke the other.
@@ -79,4 +80,5 @@
 - A file that holds a game which couldn't have been played is refused, and left as it is.
 - q tries to save first. Once a day has been played, it asks if that fails, and says why. Ctrl-C
   doesn't ask.
+- Ctrl-Z saves first. If that fails it still suspends without asking, and the warning shows after fg.
 - A read-only file opens with no warning, which comes only once a change can't be saved.

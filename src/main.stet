@@ -60,14 +60,14 @@ fn State.save(edit self) {
   file.keep(@app.game) catch e { @app.keeping = :failed("{e}") }
 }
 
-// Saves at intervals, as a day begins, and before the view gets a q, since that goes by whether the
-// latest save worked.
+// Saves at intervals, as a day begins, and just before two keys are handled: q, which asks if the
+// latest save failed, and Ctrl-Z, which stops the timer along with the program.
 fn State.save_when_due(edit self) {
   is_due = ui.every("save", save_interval)
   if ui.has_changed("day", "{@app.game.today()}") or is_due { @save() }
 
   ui.intercept_keys(event => {
-    if event is :key(:char('q'), :plain) { @save() }
+    if event is :key(:char('q'), :plain) | :key(:char('z'), :ctrl) { @save() }
     false
   })
 }

@@ -439,10 +439,11 @@ test "q asks just when leaving would lose something" (earlier: Bursts, last: Bur
   scenarios.run(main.main, autostart: false, () => {
     player = open_second_morning(is_writable: true)
     played = play(player, earlier + [last], "{detour.keys}q")
+    exit_code = player.wait_for_exit(1s)
     if last.storage is :working or saved_game() == played {
-      expect player.wait_for_exit(1s) == 0 and saved_game() == played
+      expect exit_code == 0 and saved_game() == played
     } else {
-      press(player, "", "The latest changes aren't saved")
+      expect exit_code is none and screen(player).contains("The latest changes aren't saved")
     }
   })
 }
@@ -475,9 +476,15 @@ test "q doesn't ask once a change that couldn't be saved has been taken back" wi
 
 const ctrl_z = "\x1a"
 
-// A scene soon resumes it unasked, so test/suspend.stet tries a real shell too.
-fn is_suspended(process: HostProcess) -> Bool {
-  screen(process).is_blank() and process.exit_code() is none
+// Returns just as the game gives up the screen. A scene soon resumes it unasked, so
+// test/suspend.stet tries a real shell too.
+fn wait_until_suspended(process: HostProcess) {
+  for _ in 0..500 {
+    if screen(process).is_blank() { break }
+    scenarios.wait(1ms)
+  }
+
+  expect screen(process).is_blank() and process.exit_code() is none
 }
 
 test "Ctrl-Z suspends a game that can't be saved, which warns of it on coming back" with scenarios {
@@ -485,8 +492,8 @@ test "Ctrl-Z suspends a game that can't be saved, which warns of it on coming ba
   scenarios.run(main.main, autostart: false, () => {
     player = open_second_morning(is_writable: false)
     player.type_text(" {ctrl_z}")
-    scenarios.wait(1ms)
-    expect is_suspended(player) and not player.terminal_output().contains("Leave her?")
+    wait_until_suspended(player)
+    expect not player.terminal_output().contains("Leave her?")
 
     press(player, "", "Tuesday, day 2")
     expect screen(player).contains("Not saved") and screen(player).contains("✓chalk")
@@ -514,9 +521,10 @@ test "however the player stops, a change that can be saved is in the file within
     played = play(player, earlier + [Burst { ..last, storage: :working }], detour.keys + key)
     match parting {
       :idle => scenarios.wait(500ms)
-      :suspend => expect is_suspended(player)
+      :suspend => wait_until_suspended(player)
       :interrupt => expect player.wait_for_exit(500ms) == 130
       :terminate | :hang_up => {
+        scenarios.wait(50ms)  // A signal would overtake keys that haven't been read yet.
         player.signal(if parting is :terminate { :term } else { :hup })
         expect player.wait_for_exit(500ms) is not none
       }
