@@ -533,3 +533,17 @@ test "however the player stops, a change that can be saved is in the file within
     expect saved_game() == played
   })
 }
+
+test "the half second includes the save itself, whenever the change is made" with scenarios {
+  run_as_written()
+  sim.set_max_delay(0ms)
+  pause = 20ms * each(0..25)
+  scenarios.run(main.main, autostart: false, () => {
+    player = open_second_morning(is_writable: true)
+    set_disk_fault(:slow(50ms))
+    scenarios.wait(pause)
+    player.type_text(" ")
+    scenarios.wait(500ms)
+    expect saved_game().plan.keepsake_at(:morning) == :chalk
+  })
+}
