@@ -38,7 +38,9 @@ Options is cli.Cli { file as "FILE" }
 
 // How long the program has to finish after a signal such as SIGTERM.
 const time_to_stop = 5s
-const save_interval = 500ms
+
+// A change has half a second to reach the file, which includes the save itself.
+const save_interval = 400ms
 
 // Esc closes a page, so it mustn't join with a quick second key as Alt.
 const screen_options = ui.Options { uses_mouse: false, uses_alt: false }

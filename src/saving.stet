@@ -98,7 +98,7 @@ fn replacement(contents: [u8]?, expected: Game, game: Game) -> List<u8> {
     if found.past != game.past.first_items(found.past.size) { fail Problem.changed_elsewhere }
     proof history.later_days_keep_every_story(game.past, found.past.size)
 
-    // Living every day again is slow, and a refused save is retried twice a second. So this test
+    // Living every day again is slow, and a refused save is retried at each interval. So this test
     // comes last, and is skipped if the file is as expected.
     if saved != bytes.encode(expected) and Game.from_stand_in(found) is none {
       fail Problem.changed_elsewhere
