@@ -1,11 +1,7 @@
 # Notes
 
 ## Open questions
-- May "My mind kept going back to…" be about a story that she has already told? The ticket asks for
-  the strongest memory of the day, and that can be an old story, as when the chalk wakes The First
-  Register again. Its title and its thought would then put that moment in the memoir a second time,
-  against SPEC.md's "each once" and rule 3. So she passes over moments, and takes the strongest name
-  or room.
+None.
 
 ## Rules that must always hold
 1. A memory surfaces only when its cues and the linked memories that are already awake give it
@@ -41,7 +37,8 @@
   each page has a line or two about the day itself, which tell no moment.
 - On an evening with no new story she writes "My mind kept going back to", a memory's full name and
   its thought. A room's "The" becomes "the". It's the name or room with the greatest sum as it
-  surfaced, and of equals the first to surface. The same one may come up on many evenings.
+  surfaced, and of equals the first to surface. The same one may come up on many evenings. It's
+  never a story.
 - That line takes the place of the day's stock line, which stays if she has nothing to write about.
   Once the book is done, it follows "The book is done…". Pages from old saves have it too. It's no
   story, so it turns up no keepsake, and counts neither at the top nor in the notebook.
@@ -78,7 +75,7 @@
 - A file that's over the size limit is refused within half a second, and its size makes no difference
   to the memory used. A game that outgrew the limit wouldn't be saved, since it couldn't be opened.
 - A file that holds a game which couldn't have been played is refused, and left as it is.
-- q tries to save first. Once a day has been played, it asks if that fails, and says why. Ctrl-C
-  doesn't ask.
+- q tries to save first. Once a day has been played, it asks if that fails or there's no file, and
+  says why. Ctrl-C doesn't ask.
 - Ctrl-Z saves first. If that fails it still suspends without asking, and the warning shows after fg.
 - A read-only file opens with no warning, which comes only once a change can't be saved.

@@ -75,6 +75,8 @@ To start, press Enter to close the help, Space to leave the chalk in the kitchen
   if the file is missing, or holds this same game on the same day or an earlier one, so that no
   saved day or story would be lost. It doesn't protect the plan for a day that hasn't begun: if two
   copies are on the same morning, the last to save replaces the other's plan.
+- **Large files.** Every read of a file, to open a game or before a save, has a limit of 10,000,000
+  bytes. The words and the speed of the refusal are only tested.
 
 The proofs take the tables of needs, pulls, places and links as given, and assume that memory doesn't
 run out. They stop at the game's own values, short of the screen and the disk.
@@ -102,5 +104,9 @@ turned up. That check is proved to pass every game that could have been played, 
 - That a page turns within half a second after a year. It takes about 30 ms.
 - That a save is checked against what the file really holds, reaches the disk and reads back, through
   failing disks and power cuts, and with two copies that play on one file. A file from the first
-  release still opens, and a folder, a pipe or a device is refused at once.
-- That q asks before losing a day, and that play goes on while another copy is stuck in a save.
+  release still opens, and a folder, a pipe, a device or a file of 2 GB is refused at once.
+- That once a day has been played, q asks just when leaving would lose a change, however recent.
+  It doesn't notice a file that was deleted or replaced after the last save.
+- That a change which can be saved is in the file within half a second, on a disk that syncs in
+  50 ms, and before Ctrl-Z suspends the game.
+- That play goes on while another copy is stuck in a save.

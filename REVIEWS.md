@@ -1,4 +1,6 @@
 # Reviews
+The owner has settled all six points below. The huge file, Ctrl-Z and q are fixed, and the other
+three stay as they are.
 
 ## 2027-01-08, after "A line about what was on her mind"
 No bug found.
