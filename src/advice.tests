@@ -1,5 +1,5 @@
 import ./outlook
-import ./playing { every_page, follow_walkthrough, lay_out_anyhow, play_anyhow }
+import ./playing { Picks, UpTo8Days, every_page, follow_walkthrough, lay_out_anyhow, play_anyhow }
 import ./reachability { walkthrough }
 import ./routine { Hour }
 
@@ -55,12 +55,9 @@ test "the hardest stories come as promised, from the faintest garden on any day 
   follow_to_next_story(edit game)
 }
 
-// Each morning's advice tries thousands of plans.
-type SomeDays = List<List<(Hour, u8)>> where it.size <= 8
-
 test "in any game, a story comes as promised, and no later than one could come" (
   good_days: u8,
-  days: SomeDays,
+  days: UpTo8Days,
   idle_days: u8,
 ) {
   set_time_limit(120s)
@@ -80,8 +77,8 @@ test "in any game, a story comes as promised, and no later than one could come" 
 
 test "it brings as many stories as any plan could, whatever is already out" (
   good_days: u8,
-  days: SomeDays,
-  picks: List<(Hour, u8)>,
+  days: UpTo8Days,
+  picks: Picks,
 ) {
   set_time_limit(120s)
   var game = Game.new()

@@ -1,5 +1,6 @@
 import ./keepsakes { Keepsake }
 import ./plan { Placing, Plan }
+import ./playing { garden_grown_by }
 import ./routine { Weekday }
 
 fn day_with(placings: [Placing], weekday: Weekday = :monday, garden: Garden = Garden.new()) -> Day {
@@ -10,18 +11,12 @@ fn day_with(placings: [Placing], weekday: Weekday = :monday, garden: Garden = Ga
 
 fn at(hour: Hour, keepsake: Keepsake) -> Placing { Placing { hour, keepsake } }
 
-fn garden_after(days: [List<Memory>]) -> Garden {
-  var grown = Garden.new()
-  for recalled in days { grown.sleep(recalled) }
-  grown
-}
-
 test "chalk in the kitchen wakes the classroom, and that spreads" {
   expect day_with([at(:morning, :chalk)]).recalled() == [:room_four, :register, :tom]
 }
 
 test "nothing surfaces with no cue, or with one that's too weak" {
-  expect Day.live(garden_after(List.filled(9, Memory.all)), []).recalls.is_empty()
+  expect Day.live(garden_grown_by(List.filled(9, Memory.all)), []).recalls.is_empty()
   expect day_with([at(:noon, :chalk)]).recalls.is_empty()
 }
 
@@ -75,7 +70,7 @@ fn modelled_hours(links: [Link], cues: [Cue]) -> Map<Memory, Hour> {
 }
 
 test "a day matches the plain model" (past: List<List<Memory>>, cues: List<Cue>) {
-  day = Day.live(garden_after(past), cues)
+  day = Day.live(garden_grown_by(past), cues)
   expect Map.of(day.recalls, recall => (recall.memory, recall.hour))
     == modelled_hours(day.garden.links, cues)
 }

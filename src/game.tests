@@ -1,4 +1,4 @@
-import ./playing { follow_walkthrough, lay_out, lay_out_anyhow, play_anyhow }
+import ./playing { Days, follow_walkthrough, lay_out, lay_out_anyhow, play_anyhow }
 
 test "a story turns up a keepsake, and the next morning starts with nothing left out" {
   var game = Game.new()
@@ -21,9 +21,7 @@ test "left alone she writes no story, and after a year of that all of them can b
   expect game.memoir.is_complete() and game.basket().size == Keepsake.all.size
 }
 
-test "however the game was played, every story can still be reached" (
-  days: List<List<(Hour, u8)>>,
-) {
+test "however the game was played, every story can still be reached" (days: Days) {
   var game = Game.new()
   for picks in days {
     lived = play_anyhow(edit game, picks)
@@ -35,7 +33,7 @@ test "however the game was played, every story can still be reached" (
   expect game.memoir.is_complete() and game.memoir.entries.size == 12
 }
 
-test "every morning comes back as it was, however the game went on" (days: List<List<(Hour, u8)>>) {
+test "every morning comes back as it was, however the game went on" (days: Days) {
   var game = Game.new(), mornings = List<Game>()
   for picks in days {
     lay_out_anyhow(edit game, picks)

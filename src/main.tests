@@ -3,7 +3,7 @@ import bytes
 import sockets { FakeSignals }
 import system { FakeDisk, FakeEnv, FakeLog, FakeStdin, FakeStdout }
 import unix { FakeTerminal }
-import ./routine { Hour }
+import ./playing { Days, lay_out_anyhow }
 
 with Env = FakeEnv.new(),
   Fs, Disk, FileInfo, FileControl = FakeDisk.new(),
@@ -106,12 +106,11 @@ test "a link to an ordinary save opens, and is saved through" {
   expect main() == 0 and State("games/first").app.game.today() == 1
 }
 
-test "a restart brings back the very morning that the player left" (days: List<List<(Hour, u8)>>) {
+test "a restart brings back the very morning that the player left" (days: Days) {
   run_as_written()
   var played = State("ada")
   for picks in days {
-    basket = played.app.game.basket()
-    for (hour, pick) in picks { _ = played.app.game.leave(hour, basket[pick % basket.size]) }
+    lay_out_anyhow(edit played.app.game, picks)
     played.app.begin_day()
     played.app.wake_up()
   }

@@ -1,4 +1,4 @@
-import ./playing { every_page, follow_walkthrough, lay_out, play_anyhow }
+import ./playing { UpTo4Days, every_page, follow_walkthrough, lay_out, play_anyhow }
 import ./reachability { walkthrough }
 import ./routine { Hour }
 
@@ -58,10 +58,7 @@ fn expect_true_outlook(game: Game) {
   }
 }
 
-// Each day may add to the basket, and the model is slow with a large one.
-type FewDays = List<List<(Hour, u8)>> where it.size <= 4
-
-test "what could come is just what some plan really brings" (idle_days: u8, days: FewDays) {
+test "what could come is just what some plan really brings" (idle_days: u8, days: UpTo4Days) {
   set_time_limit(120s)
   var game = Game.new()
   for _ in 0..idle_days % 21 { _ = game.live_day() }

@@ -1,7 +1,7 @@
 import ./day { Day }
 import ./keepsakes { Keepsake }
 import ./memories
-import ./playing { follow_walkthrough, lay_out, play_anyhow }
+import ./playing { Days, follow_walkthrough, lay_out, play_anyhow }
 import ./reachability { walkthrough }
 import ./tracing
 
@@ -131,7 +131,7 @@ fn quiet_page(game: Game, lived: Day) -> List<Paragraph> {
 
 test "any quiet page matches a plain model, and has no word of a story" (
   good_days: u8,
-  days: List<List<(Hour, u8)>>,
+  days: Days,
 ) {
   var game = Game.new()
   follow_walkthrough(edit game, good_days % (walkthrough.size + 1))
@@ -167,9 +167,7 @@ test "only the page with the last story says goodbye" {
   }
 }
 
-test "a story is printed once, on a day that it surfaced, and its page never changes" (
-  days: List<List<(Hour, u8)>>,
-) {
+test "a story is printed once, on a day that it surfaced, and its page never changes" (days: Days) {
   var game = Game.new(), written = List<List<Paragraph>>()
   for day, picks in days {
     lived = play_anyhow(edit game, picks)

@@ -1,10 +1,35 @@
 // Ways to play a game, which several modules' tests share.
+import bytes
 import ./day { Day }
 import ./game { Game }
+import ./garden { Garden }
 import ./keepsakes { Keepsake }
 import ./memories { Memory }
 import ./reachability { walkthrough }
 import ./routine { Hour }
+
+// What a generated player leaves on one day. Each number picks something from the basket.
+pub type Picks = List<(Hour, u8)>
+pub type Days = List<Picks>
+
+// Shorter games, for tests that try thousands of plans or draw many screens for each day.
+pub type UpTo4Days = Days where it.size <= 4
+pub type UpTo8Days = Days where it.size <= 8
+pub type UpTo12Days = Days where it.size <= 12
+
+// The first release wrote this, after the walkthrough and with the handbell left out at noon.
+pub const first_release_save: [u8] = embed "golden/two_weeks.save"
+
+pub fn first_release_game() -> Game {
+  bytes.try_decode<Game>(first_release_save) else panic("it doesn't open")
+}
+
+// Returns a new garden after one night for each list of memories that were recalled.
+pub fn garden_grown_by(days: [List<Memory>]) -> Garden {
+  var grown = Garden.new()
+  for recalled in days { grown.sleep(recalled) }
+  grown
+}
 
 pub fn lay_out(edit game: Game, keepsakes: [Keepsake?; 4]) {
   for hour in Hour.all {
@@ -19,13 +44,12 @@ pub fn follow_walkthrough(edit game: Game, days: Size = walkthrough.size) {
   }
 }
 
-// Each number picks something from the basket.
-pub fn lay_out_anyhow(edit game: Game, picks: [(Hour, u8)]) {
+pub fn lay_out_anyhow(edit game: Game, picks: Picks) {
   basket = game.basket()
   for (hour, pick) in picks { _ = game.leave(hour, basket[pick % basket.size]) }
 }
 
-pub fn play_anyhow(edit game: Game, picks: [(Hour, u8)]) -> Day {
+pub fn play_anyhow(edit game: Game, picks: Picks) -> Day {
   lay_out_anyhow(edit game, picks)
   game.live_day()
 }

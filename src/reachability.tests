@@ -1,7 +1,7 @@
-import ./playing { play_anyhow }
+import ./playing { Days, play_anyhow }
 
 test "a game is finished from any morning, with something already left out" (
-  days: List<List<(Hour, u8)>>,
+  days: Days,
   hour: Hour,
 ) {
   var game = Game.new()

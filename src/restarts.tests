@@ -11,7 +11,7 @@ import ./app { App }
 import ./game { Game }
 import ./main
 import ./memories
-import ./playing { follow_walkthrough }
+import ./playing { first_release_save, follow_walkthrough }
 
 fn screen(process: HostProcess) -> Text {
   var pane = tui.Pane.new(80, 24, 0)
@@ -109,11 +109,9 @@ test "looking back leaves the plan and the file as they were" with scenarios {
   })
 }
 
-const two_weeks: [u8] = embed "golden/two_weeks.save"
-
 test "looking back shows only the stories that had been told by then" with scenarios {
   run_as_written()
-  scenarios.run(main.main, autostart: false, files: [("ada", copy two_weeks)], () => {
+  scenarios.run(main.main, autostart: false, files: [("ada", copy first_release_save)], () => {
     player = start_command("ada", has_terminal: true)
     press(player, "m{left.repeat(13)}g", "Looking back at Monday, day 1")
     first_dusk = screen(player)
@@ -156,7 +154,7 @@ test "a page reads as it did that evening, weeks later and after a restart" with
 
 test "the first release's finished game has the line, after the book is done" with scenarios {
   run_as_written()
-  scenarios.run(main.main, autostart: false, files: [("ada", copy two_weeks)], () => {
+  scenarios.run(main.main, autostart: false, files: [("ada", copy first_release_save)], () => {
     player = start_command("ada", has_terminal: true)
     press(player, "{down}x{up}{left.repeat(3)} ", "scent pipe")
     press(player, "\r\r", "She recalled 1 memory.")

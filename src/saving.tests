@@ -1,12 +1,11 @@
 import sim
 import system { FakeDisk }
 import ./memoir { Memoir }
-import ./playing { follow_walkthrough, play_anyhow }
-import ./routine { Hour }
+import ./playing { Days, first_release_save, follow_walkthrough, play_anyhow }
 
 with Fs, Disk, FileInfo, FileControl = FakeDisk.new()
 
-test "any game reads back as it was saved" (days: List<List<(Hour, u8)>>) {
+test "any game reads back as it was saved" (days: Days) {
   run_as_written()
   var file = SaveFile.open("ada"), game = copy file.game
   for picks in days { _ = play_anyhow(edit game, picks) }
@@ -60,16 +59,13 @@ test "whatever failed before it, a save that succeeds has put that game in the f
   }
 }
 
-// The first release wrote this, after the walkthrough and with the handbell left out at noon.
-const two_weeks: [u8] = embed "golden/two_weeks.save"
-
 test "a game that the first release saved still opens" {
   var game = Game.new()
   follow_walkthrough(edit game)
   _ = game.leave(:noon, :handbell)
-  Fs.files["ada"] = copy two_weeks
+  Fs.files["ada"] = copy first_release_save
   expect SaveFile.open("ada").game == game
-  expect bytes.encode(game) == two_weeks
+  expect bytes.encode(game) == first_release_save
 }
 
 type Forgery =

@@ -1,5 +1,6 @@
 import ./garden { Garden }
 import ./plan { Cue, Plan }
+import ./playing { garden_grown_by }
 
 fn first_monday() -> Day {
   var chosen = Plan.new()
@@ -25,8 +26,7 @@ test "every chain goes back to real cues by real links" (
   past: List<List<Memory>>,
   cues: List<Cue>,
 ) {
-  var grown = Garden.new()
-  for recalled in past { grown.sleep(recalled) }
+  grown = garden_grown_by(past)
   lived = Day.live(grown, cues)
 
   for memory in Memory.all {

@@ -1,11 +1,10 @@
 // A Session runs the view with no terminal.
-import bytes
 import ./advice
 import ./game { Game }
 import ./garden
 import ./keepsakes { Keepsake }
 import ./memories { Memory }
-import ./playing { follow_walkthrough, lay_out, lay_out_anyhow }
+import ./playing { UpTo12Days, first_release_game, follow_walkthrough, lay_out, lay_out_anyhow }
 import ./reachability { walkthrough }
 import ./routine { Weekday }
 import ./stories
@@ -98,12 +97,9 @@ fn Player.expect_true_forecast(edit self) {
   expect at_dusk.contains("Tonight {grow} and {fade}.")
 }
 
-// Each day draws the whole screen many times.
-type SomeDays = List<List<(Hour, u8)>> where it.size <= 12
-
 test "what dusk says will grow and fade has done so by morning, in any game" (
   good_days: u8,
-  days: SomeDays,
+  days: UpTo12Days,
 ) {
   set_time_limit(120s)
   var player = Player()
@@ -534,9 +530,6 @@ fn Player.expect_pages(edit self, evenings: [Text]) {
   }
 }
 
-// The first release wrote this, after the walkthrough.
-const two_weeks: [u8] = embed "golden/two_weeks.save"
-
 test "every day of the first release's file looks back just as it was at dusk" {
   set_time_limit(120s)
   var first = Player(), dusks = List<List<Text>>()
@@ -545,7 +538,7 @@ test "every day of the first release's file looks back just as it was at dusk" {
     dusks.push(first.study_today(Memory.all))
   }
 
-  var later = Player(bytes.try_decode<Game>(two_weeks) else panic("it doesn't open"))
+  var later = Player(first_release_game())
   _ = later.press("m")
   for day, dusk in reverse dusks {
     expect later.press("g").contains("Looking back at {Weekday.of_day(day).label}, day {day + 1} ")
@@ -565,11 +558,11 @@ test "every page of the first release's file reads just as it would have that ev
   }
 
   expect evenings.count(page => page.contains("My mind kept going back")) == 4
-  var later = Player(bytes.try_decode<Game>(two_weeks) else panic("it doesn't open"))
+  var later = Player(first_release_game())
   later.expect_pages(evenings)
 }
 
-test "any day of any game looks back just as it was at dusk" (days: SomeDays, memory: Memory) {
+test "any day of any game looks back just as it was at dusk" (days: UpTo12Days, memory: Memory) {
   set_time_limit(120s)
   var player = Player(), dusks = List<List<Text>>()
   for picks in days {
@@ -585,7 +578,7 @@ test "any day of any game looks back just as it was at dusk" (days: SomeDays, me
   }
 }
 
-test "any page of any game reads just as it did that evening" (days: SomeDays) {
+test "any page of any game reads just as it did that evening" (days: UpTo12Days) {
   set_time_limit(120s)
   var player = Player(), evenings = List<Text>()
   for picks in days {
@@ -702,7 +695,7 @@ test "the caption grows when yesterday's sum and the planned one both need two r
 
 test "any plan does just what the morning's walk said" (
   good_days: u8,
-  days: SomeDays,
+  days: UpTo12Days,
   memory: Memory,
 ) {
   set_time_limit(120s)
@@ -781,7 +774,7 @@ test "the notebook waits for the next morning, and then opens a story's page or 
 }
 
 test "Enter opens the page of the day that a story was told" {
-  var player = Player(bytes.try_decode<Game>(two_weeks) else panic("it doesn't open"))
+  var player = Player(first_release_game())
   _ = player.press("n")
   for story in memories.moments {
     expect player.press("").contains("▸ ✿ {story.label}")
@@ -818,7 +811,7 @@ test "advice names the promised day, and n closes it" {
 }
 
 test "when the book is done, advice says so and offers no plan" {
-  saved = bytes.try_decode<Game>(two_weeks) else panic("it doesn't open")
+  saved = first_release_game()
   var player = Player(saved)
   list = unwrapped(player.press("n"))
   expect list.count("told on day") == 12
