@@ -1,5 +1,5 @@
 import ./outlook
-import ./playing { Picks, UpTo8Days, every_page, follow_walkthrough, lay_out_anyhow, play_anyhow }
+import ./playing { Picks, UpTo8Days, every_page, follow_walkthrough, leave_anyhow, play_anyhow }
 import ./reachability { walkthrough }
 import ./routine { Hour }
 
@@ -85,7 +85,7 @@ test "it brings as many stories as any plan could, whatever is already out" (
   follow_walkthrough(edit game, good_days % 5)
   for earlier in days { _ = play_anyhow(edit game, earlier) }
   given = advised(game)
-  lay_out_anyhow(edit game, picks)
+  leave_anyhow(edit game, picks)
   expect advised(game) == given
 
   most = every_page(game, game.basket()).map(page => page.size).max() else 0

@@ -1,10 +1,10 @@
-import ./playing { Days, follow_walkthrough, lay_out, lay_out_anyhow, play_anyhow }
+import ./playing { Days, follow_walkthrough, leave_anyhow, leave_things, play_anyhow }
 
 test "a story turns up a keepsake, and the next morning starts with nothing left out" {
   var game = Game.new()
   expect game.basket() == [:chalk, :orange, :wet_coat, :seashell]
 
-  lay_out(edit game, [:chalk, none, none, none])
+  leave_things(edit game, [:chalk, none, none, none])
   _ = game.live_day()
   expect game.memoir.page(0) == [:register]
   expect game.basket() == [:chalk, :orange, :wet_coat, :seashell, :photograph]
@@ -36,7 +36,7 @@ test "however the game was played, every story can still be reached" (days: Days
 test "every morning comes back as it was, however the game went on" (days: Days) {
   var game = Game.new(), mornings = List<Game>()
   for picks in days {
-    lay_out_anyhow(edit game, picks)
+    leave_anyhow(edit game, picks)
     mornings.push(game)
     _ = game.live_day()
   }

@@ -3,7 +3,7 @@ import bytes
 import sockets { FakeSignals }
 import system { FakeDisk, FakeEnv, FakeLog, FakeStdin, FakeStdout }
 import unix { FakeTerminal }
-import ./playing { Days, lay_out_anyhow }
+import ./playing { Days, leave_anyhow }
 
 with Env = FakeEnv.new(),
   Fs, Disk, FileInfo, FileControl = FakeDisk.new(),
@@ -110,7 +110,7 @@ test "a restart brings back the very morning that the player left" (days: Days) 
   run_as_written()
   var played = State("ada")
   for picks in days {
-    lay_out_anyhow(edit played.app.game, picks)
+    leave_anyhow(edit played.app.game, picks)
     played.app.begin_day()
     played.app.wake_up()
   }

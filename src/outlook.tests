@@ -1,4 +1,4 @@
-import ./playing { UpTo4Days, every_page, follow_walkthrough, lay_out, play_anyhow }
+import ./playing { UpTo4Days, every_page, follow_walkthrough, leave_things, play_anyhow }
 import ./reachability { walkthrough }
 import ./routine { Hour }
 
@@ -35,7 +35,7 @@ test "today's plan makes no difference" {
   var game = Game.new()
   follow_walkthrough(edit game, 3)
   unplanned = of_every_story(game)
-  lay_out(edit game, walkthrough[3])
+  leave_things(edit game, walkthrough[3])
   expect of_every_story(game) == unplanned
 }
 

@@ -1,13 +1,13 @@
 import ./day { Day }
 import ./keepsakes { Keepsake }
 import ./memories
-import ./playing { Days, follow_walkthrough, lay_out, play_anyhow }
+import ./playing { Days, follow_walkthrough, leave_things, play_anyhow }
 import ./reachability { walkthrough }
 import ./tracing
 
 test "a page says what she found, and then tells its stories" {
   var game = Game.new()
-  lay_out(edit game, [:chalk, none, :orange, :seashell])
+  leave_things(edit game, [:chalk, none, :orange, :seashell])
   _ = game.live_day()
   expect page(game, 0) == [
     :prose(
@@ -38,7 +38,7 @@ fn sums(lived: Day) -> List<(Memory, Int)> {
 }
 
 fn play(edit game: Game, keepsakes: [Keepsake?; 4]) -> List<(Memory, Int)> {
-  lay_out(edit game, keepsakes)
+  leave_things(edit game, keepsakes)
   sums(game.live_day())
 }
 

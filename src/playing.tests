@@ -31,7 +31,8 @@ pub fn garden_grown_by(days: [List<Memory>]) -> Garden {
   grown
 }
 
-pub fn lay_out(edit game: Game, keepsakes: [Keepsake?; 4]) {
+// Adds a thing for each hour to today's plan, and expects none to be refused.
+pub fn leave_things(edit game: Game, keepsakes: [Keepsake?; 4]) {
   for hour in Hour.all {
     if keepsakes[Int(hour)] is some(keepsake) { expect game.leave(hour, keepsake) }
   }
@@ -39,18 +40,19 @@ pub fn lay_out(edit game: Game, keepsakes: [Keepsake?; 4]) {
 
 pub fn follow_walkthrough(edit game: Game, days: Size = walkthrough.size) {
   for keepsakes in walkthrough[..days] {
-    lay_out(edit game, keepsakes)
+    leave_things(edit game, keepsakes)
     _ = game.live_day()
   }
 }
 
-pub fn lay_out_anyhow(edit game: Game, picks: Picks) {
+// Adds the picks to today's plan, apart from any that would be a fourth.
+pub fn leave_anyhow(edit game: Game, picks: Picks) {
   basket = game.basket()
   for (hour, pick) in picks { _ = game.leave(hour, basket[pick % basket.size]) }
 }
 
 pub fn play_anyhow(edit game: Game, picks: Picks) -> Day {
-  lay_out_anyhow(edit game, picks)
+  leave_anyhow(edit game, picks)
   game.live_day()
 }
 

@@ -4,7 +4,7 @@ import ./game { Game }
 import ./garden
 import ./keepsakes { Keepsake }
 import ./memories { Memory }
-import ./playing { UpTo12Days, first_release_game, follow_walkthrough, lay_out, lay_out_anyhow }
+import ./playing { UpTo12Days, first_release_game, follow_walkthrough, leave_anyhow, leave_things }
 import ./reachability { walkthrough }
 import ./routine { Weekday }
 import ./stories
@@ -105,7 +105,7 @@ test "what dusk says will grow and fade has done so by morning, in any game" (
   var player = Player()
   follow_walkthrough(edit player.app.game, good_days % (walkthrough.size + 1))
   for picks in days {
-    lay_out_anyhow(edit player.app.game, picks)
+    leave_anyhow(edit player.app.game, picks)
     player.expect_true_forecast()
   }
 }
@@ -118,7 +118,7 @@ test "dusk's count is true all the way down to the faintest garden" {
 
   // The seashell wakes the harbour and Tom, and no other link has anything left to lose.
   while player.app.weekday() != :monday { player.expect_true_forecast() }
-  lay_out(edit player.app.game, [none, none, none, :seashell])
+  leave_things(edit player.app.game, [none, none, none, :seashell])
   expect player.press("\r\r").contains("Tonight 1 link grows and 0 fade.")
   expect player.press("\r\r\r\r").contains("Tonight 0 links grow and 1 fades.")
 }
@@ -210,7 +210,7 @@ test "the screen shows every number in every sum, through a whole game" {
   set_time_limit(120s)
   var player = Player()
   for keepsakes in walkthrough {
-    lay_out(edit player.app.game, keepsakes)
+    leave_things(edit player.app.game, keepsakes)
     player.expect_every_sum()
   }
 }
@@ -234,7 +234,7 @@ test "the arrows reach every memory" {
 test "no caption is cut short on the way through a whole game" {
   var player = Player()
   for keepsakes in walkthrough {
-    lay_out(edit player.app.game, keepsakes)
+    leave_things(edit player.app.game, keepsakes)
     expect not player.press("").contains("…") and not player.press("\r\r").contains("…")
     _ = player.press("g")
     for memory in Memory.all {
@@ -249,7 +249,7 @@ test "no caption is cut short on the way through a whole game" {
 test "her day names a keepsake in full" {
   var player = Player()
   follow_walkthrough(edit player.app.game)
-  lay_out(edit player.app.game, [none, none, :smoked_glass, none])
+  leave_things(edit player.app.game, [none, none, :smoked_glass, none])
   _ = player.press("\r")
   while player.app.shown_hour() != :afternoon { _ = player.wait(1s) }
   expect unwrapped(player.wait(4s)).contains("smoked glass.")
@@ -318,7 +318,7 @@ fn Player.expect_last_page(edit self, heading: Str) {
 test "the memoir ends with the last day that the player has seen to its end" {
   var player = Player(), heading: Text = "The pages are all blank"
   for day, keepsakes in walkthrough {
-    lay_out(edit player.app.game, keepsakes)
+    leave_things(edit player.app.game, keepsakes)
     player.expect_last_page(heading)
     _ = player.press("\r")
     player.expect_last_page(heading)
@@ -336,7 +336,7 @@ test "the memoir ends with the last day that the player has seen to its end" {
 test "a long page scrolls" {
   var player = Player()
   follow_walkthrough(edit player.app.game, walkthrough.size - 1)
-  lay_out(edit player.app.game, walkthrough[walkthrough.size - 1])
+  leave_things(edit player.app.game, walkthrough[walkthrough.size - 1])
   player.app.looking_at = :slate
   screen = player.press("\r\rg\r")
   expect screen.contains("How she came to Slate") and not screen.contains("of 80 ← chalk 50")
@@ -534,7 +534,7 @@ test "every day of the first release's file looks back just as it was at dusk" {
   set_time_limit(120s)
   var first = Player(), dusks = List<List<Text>>()
   for keepsakes in walkthrough {
-    lay_out(edit first.app.game, keepsakes)
+    leave_things(edit first.app.game, keepsakes)
     dusks.push(first.study_today(Memory.all))
   }
 
@@ -553,7 +553,7 @@ test "every day of the first release's file looks back just as it was at dusk" {
 test "every page of the first release's file reads just as it would have that evening" {
   var first = Player(), evenings = List<Text>()
   for keepsakes in walkthrough {
-    lay_out(edit first.app.game, keepsakes)
+    leave_things(edit first.app.game, keepsakes)
     evenings.push(first.read_today())
   }
 
@@ -566,7 +566,7 @@ test "any day of any game looks back just as it was at dusk" (days: UpTo12Days, 
   set_time_limit(120s)
   var player = Player(), dusks = List<List<Text>>()
   for picks in days {
-    lay_out_anyhow(edit player.app.game, picks)
+    leave_anyhow(edit player.app.game, picks)
     dusks.push(player.study_today([memory]))
   }
 
@@ -582,7 +582,7 @@ test "any page of any game reads just as it did that evening" (days: UpTo12Days)
   set_time_limit(120s)
   var player = Player(), evenings = List<Text>()
   for picks in days {
-    lay_out_anyhow(edit player.app.game, picks)
+    leave_anyhow(edit player.app.game, picks)
     evenings.push(player.read_today())
   }
 
@@ -675,7 +675,7 @@ test "every sum that's planned is shown whole, and is the one at dusk, through a
   set_time_limit(120s)
   var player = Player()
   for keepsakes in walkthrough {
-    lay_out(edit player.app.game, keepsakes)
+    leave_things(edit player.app.game, keepsakes)
     player.expect_day_as_planned(Memory.all)
   }
 }
@@ -683,9 +683,9 @@ test "every sum that's planned is shown whole, and is the one at dusk, through a
 test "the caption grows when yesterday's sum and the planned one both need two rows" {
   var player = Player()
   follow_walkthrough(edit player.app.game, 13)
-  lay_out(edit player.app.game, walkthrough[13])
+  leave_things(edit player.app.game, walkthrough[13])
   _ = player.press("\r\r\r\r")
-  lay_out(edit player.app.game, [:coal, none, none, none])
+  leave_things(edit player.app.game, [:coal, none, none, none])
   player.app.looking_at = :slate
   expect player.press("g").lines()[15].contains("The Smell of Chalk: needs 80")
 
@@ -702,7 +702,7 @@ test "any plan does just what the morning's walk said" (
   var player = Player()
   follow_walkthrough(edit player.app.game, good_days % (walkthrough.size + 1))
   for picks in days {
-    lay_out_anyhow(edit player.app.game, picks)
+    leave_anyhow(edit player.app.game, picks)
     player.expect_day_as_planned([memory])
   }
 }
@@ -748,7 +748,7 @@ test "n opens the notebook, and n or Esc closes it" {
 
 test "the notebook waits for the next morning, and then opens a story's page or its place" {
   var player = Player()
-  lay_out(edit player.app.game, [:chalk, :wet_coat, none, :seashell])
+  leave_things(edit player.app.game, [:chalk, :wet_coat, none, :seashell])
   for keys in ["\r", "\r", "g", "g\r"] {
     screen = player.press(keys)
     expect player.press("n") == screen and player.app.notebook is none
