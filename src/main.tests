@@ -3,6 +3,7 @@ import bytes
 import sockets { FakeSignals }
 import system { FakeDisk, FakeEnv, FakeLog, FakeStdin, FakeStdout }
 import unix { FakeTerminal }
+import ./console { ctrl_c }
 import ./playing { Days, leave_anyhow }
 
 with Env = FakeEnv.new(),
@@ -24,7 +25,7 @@ test "q quits, and the terminal is put back" {
 
 test "Ctrl-C isn't a success" {
   run_as_written()
-  Stdin.after(1s, "\x03")
+  Stdin.after(1s, ctrl_c)
   expect main() == 130
 }
 

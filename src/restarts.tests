@@ -8,6 +8,7 @@ import server/scenarios {
 }
 import ./advice
 import ./app { App }
+import ./console { ctrl_c, ctrl_z, down, escape, left, right, three_days, unwrapped, up, whole_day }
 import ./game { Game }
 import ./main
 import ./memories
@@ -23,11 +24,6 @@ fn screen(process: HostProcess) -> Text {
 fn press(process: HostProcess, keys: Str, expected: Str) {
   process.type_text(keys)
   expect becomes_true(2s, () => screen(process).contains(expected))
-}
-
-// Drops the borders and the line breaks, so that a line which wraps reads as one.
-fn unwrapped(process: HostProcess) -> Text {
-  screen(process).replace("│", " ").words().list().join(" ")
 }
 
 fn saved_game() -> Game {
@@ -60,15 +56,9 @@ test "a day that was quit during its replay can be traced after a restart" with 
   })
 }
 
-const up = "\x1b[A"
-const down = "\x1b[B"
-const right = "\x1b[C"
-const left = "\x1b[D"
-
-// The chalk is left in the kitchen on two days, and nothing on the third.
 fn play_three_days() -> HostProcess {
   player = start_command("ada", has_terminal: true)
-  press(player, "\r \r\r\r\r{down}{down} \r\r\r\r\r\r\r\r", "Thursday, day 4")
+  press(player, "\r{three_days}", "Thursday, day 4")
   player
 }
 
@@ -82,7 +72,7 @@ test "an earlier day can be traced after a restart" with scenarios {
     second = start_command("ada", has_terminal: true)
     press(second, "m{left}g", "Looking back at Tuesday, day 2")
     press(second, "{up}{left}\r", "How she came to Tom")
-    expect unwrapped(second).contains(
+    expect unwrapped(screen(second)).contains(
       "Noon Harbour 40 of 40 ← the gulls 40 Afternoon Room Four 60 of 40 ← chalk 60 Tom 72 of 40 ← Room Four 50 + Harbour 22"
     )
   })
@@ -138,7 +128,7 @@ test "a page reads as it did that evening, weeks later and after a restart" with
     press(first, "\r{up}{right}{right}{right} \r\r\r", "Tuesday evening, day 2")
     that_evening = open_page(first)
     expect that_evening.contains("My mind kept going back to Tom Trewin. Back row. All elbows.")
-    press(first, "\r" + "\r\r\r\r".repeat(20), "Tuesday, day 23")
+    press(first, "\r" + whole_day.repeat(20), "Tuesday, day 23")
     first.type_text("q")
     expect first.wait_for_exit(1s) == 0
     file = read_file_bytes("ada")
@@ -159,7 +149,7 @@ test "the first release's finished game has the line, after the book is done" wi
     press(player, "{down}x{up}{left.repeat(3)} ", "scent pipe")
     press(player, "\r\r", "She recalled 1 memory.")
     press(player, "\r", "Monday evening, day 15")
-    expect unwrapped(player).contains(
+    expect unwrapped(screen(player)).contains(
       "Somebody had left an old pipe in the kitchen. The book is done, so I only sat and enjoyed the company. My mind kept going back to Father. His boots by the door, grey with dust."
     )
   })
@@ -175,7 +165,7 @@ test "the notebook leaves the file as it was, until advice is taken" with scenar
 
     press(player, "nh", "A new story today")
     scenarios.wait(2s)
-    press(player, "\x1b\x1b", "Your basket")
+    press(player, escape + escape, "Your basket")
     scenarios.wait(2s)
     expect screen(player) == morning and read_file_bytes("ada") == file
 
@@ -366,7 +356,7 @@ test "Ctrl-C doesn't ask about a change that can't be saved" with scenarios {
   run_as_written()
   scenarios.run(main.main, autostart: false, () => {
     player = open_second_morning(is_writable: false)
-    player.type_text(" \x03")
+    player.type_text(" {ctrl_c}")
     expect player.wait_for_exit(1s) == 1 and not player.terminal_output().contains("Leave her?")
   })
 }
@@ -375,8 +365,8 @@ table Move    | keys: Str {
   space       | " "
   take_back   | "x"
   take_advice | "nh\r"
-  next_place  | "\x1b[B"
-  whole_day   | "\r\r\r\r"
+  next_place  | down
+  next_day    | whole_day
 }
 
 fn App.make(edit self, move: Move) {
@@ -385,7 +375,7 @@ fn App.make(edit self, move: Move) {
     :take_back => @take_back()
     :take_advice => @take_advice(advice.this_morning(@game) else panic("the book isn't done"))
     :next_place => @move_hour(1)
-    :whole_day => {
+    :next_day => {
       @begin_day()
       @wake_up()
     }
@@ -472,8 +462,6 @@ test "q doesn't ask once a change that couldn't be saved has been taken back" wi
   })
 }
 
-const ctrl_z = "\x1a"
-
 // Returns just as the game gives up the screen. A scene soon resumes it unasked, so
 // test/suspend.stet tries a real shell too.
 fn wait_until_suspended(process: HostProcess) {
@@ -512,7 +500,7 @@ test "however the player stops, a change that can be saved is in the file within
     player = open_second_morning(is_writable: true)
     key = match parting {
       :suspend => ctrl_z
-      :interrupt => "\x03"
+      :interrupt => ctrl_c
       :idle | :terminate | :hang_up => ""
     }
 

@@ -1,5 +1,6 @@
 // A Session runs the view with no terminal.
 import ./advice
+import ./console { backspace, down, end, escape, left, right, three_days, unwrapped, up }
 import ./game { Game }
 import ./garden
 import ./keepsakes { Keepsake }
@@ -8,12 +9,6 @@ import ./playing { UpTo12Days, first_release_game, follow_walkthrough, leave_any
 import ./reachability { walkthrough }
 import ./routine { Weekday }
 import ./stories
-
-const up = "\x1b[A"
-const down = "\x1b[B"
-const right = "\x1b[C"
-const left = "\x1b[D"
-const end = "\x1b[F"
 
 type Player { app: App, session: ui.Session }
 
@@ -182,9 +177,6 @@ fn spelled(step: tracing.Step) -> Text {
     .join(" + ")
 }
 
-// Drops the borders and the line breaks, so that a sum which wraps reads as one line.
-fn unwrapped(screen: Str) -> Text { screen.replace("│", " ").words().list().join(" ") }
-
 // Lives today's plan, and looks for each memory's whole sum in the garden and in its trace.
 fn Player.expect_every_sum(edit self) {
   _ = @press("\r\rg")
@@ -305,7 +297,7 @@ test "the memoir's pages turn, as far as yesterday" {
 test "the memoir isn't blank once her first page has been read" {
   var player = Player()
   expect player.press(" \r\r\r").contains("The First Register")
-  _ = player.press("\x1b")
+  _ = player.press(escape)
   expect player.press("m").contains("The First Register")
 }
 
@@ -357,7 +349,7 @@ test "no run of keys breaks the screen" (choices: KeyChoices, is_large: Bool) {
   set_time_limit(120s)
   var player = Player()
   if is_large { player.session.resize((200, 60)) }
-  keys = [up, down, left, right, "\r", "\r", " ", "x", "g", "m", "n", "h", "?", "\x1b"]
+  keys = [up, down, left, right, "\r", "\r", " ", "x", "g", "m", "n", "h", "?", escape]
   for choice in choices {
     _ = player.press(keys[choice % keys.size])
     expect not player.wait(replay.tick_time).is_blank()
@@ -398,12 +390,9 @@ test "from any screen, q gives all of the reason that a save failed" {
   expect folders.all(folder => screen.contains(folder)) and screen.contains("overflowing")
 }
 
-const escape = "\x1b"
-
-// The chalk is left in the kitchen on two days, and nothing on the third. It's now day 4.
 fn after_three_days() -> Player {
   var player = Player()
-  expect player.press(" \r\r\r\r{down}{down} \r\r\r\r\r\r\r\r").contains("Thursday, day 4")
+  expect player.press(three_days).contains("Thursday, day 4")
   player
 }
 
@@ -597,7 +586,7 @@ test "no run of keys changes anything while looking back" (stage: u8, choices: K
   stages = ["", "g{up}", "\r", "\r\r", "\r\rg"]
   _ = player.press("{down}{right} {right}{stages[stage % stages.size]}m{left}")
   before = copy player.app
-  keys = [up, down, left, right, "\r", " ", "x", "\x7f", "g", "m", "n", "?", escape]
+  keys = [up, down, left, right, "\r", " ", "x", backspace, "g", "m", "n", "?", escape]
   for choice in choices {
     if player.app.earlier is none { _ = player.press("g") }
     _ = player.press(keys[choice % keys.size])
@@ -859,7 +848,7 @@ test "no run of keys in the notebook changes the game, but for taking advice" (
   _ = player.press("{down}{right} ")
   var expected = copy player.app.game
   given = advice.this_morning(expected) else panic("the book isn't done")
-  keys = [up, down, left, right, "\r", " ", "x", "\x7f", "g", "m", "n", "h", "?", escape]
+  keys = [up, down, left, right, "\r", " ", "x", backspace, "g", "m", "n", "h", "?", escape]
   var screen = ""
   for choice in choices {
     if player.app.notebook is none { screen = player.press("n") }
