@@ -1,129 +1,14 @@
 // A Session runs the view with no terminal.
 import ./advice
-import ./console { backspace, down, end, escape, left, right, three_days, unwrapped, up }
+import ./console { backspace, down, end, escape, left, right, unwrapped, up }
 import ./game { Game }
-import ./garden
 import ./keepsakes { Keepsake }
 import ./memories { Memory }
 import ./playing { UpTo12Days, first_release_game, follow_walkthrough, leave_anyhow, leave_things }
 import ./reachability { walkthrough }
-import ./routine { Weekday }
+import ./routine { Hour, Weekday }
 import ./stories
-
-type Player { app: App, session: ui.Session }
-
-fn Player.new(take game: Game = Game.new()) -> Player {
-  Player { app: App { game }, session: ui.Session.new((80, 24)) }
-}
-
-// Returns the text on the screen after these keys are typed.
-fn Player.press(edit self, keys: Str) -> Text {
-  @session.send_keys(keys)
-  @session.render((edit provider) => with ui.View = edit provider { show(edit @app) }).text()
-}
-
-// Returns the text on the screen after this long.
-fn Player.wait(edit self, time: Duration) -> Text {
-  for _ in 0..time.ms() / replay.tick_time.ms() {
-    @session.advance(replay.tick_time)
-    _ = @press("")
-  }
-
-  @press("")
-}
-
-test "the basket says what a keepsake would stir in the chosen place" {
-  var player = Player()
-  expect player.press("").contains("Here it stirs Room Four 60, Register 40 and Slate 50.")
-
-  screen = player.press(down + right)
-  expect screen.contains("Here it stirs Ivy 10 and Oranges 25.")
-  expect screen.contains(
-    "A poor place for scent, so that's half. From the coat hooks: Cloakroom 10."
-  )
-}
-
-test "Space leaves a keepsake or takes it back, and a fourth is refused" {
-  var player = Player()
-  expect player.press(" ").contains("✓chalk")
-  expect not player.press(" ").contains("✓chalk")
-  expect player.press(" {down}{right} {down}{right} {down}{right} ").contains("Three a day")
-  expect player.press("{up}x{down} ").contains("✓seashell")
-  expect player.app.game.plan.keepsake_at(:afternoon) is none
-}
-
-test "the day plays out, and gives nothing away early" {
-  var player = Player()
-  screen = player.press(" \r")
-  expect screen.contains("Morning in the kitchen. She notices the stove, and the chalk.")
-  expect screen.contains("? Register") and screen.contains("0 of 12") and not screen.contains("“")
-
-  expect player.wait(2s).contains("Room Four  “Tall windows")
-  expect player.wait(2s).contains("✿ Register")
-
-  dusk_screen = player.wait(10s)
-  expect dusk_screen.contains("Monday, day 1") and dusk_screen.contains("1 of 12")
-  expect dusk_screen.contains("She recalled 3 memories. Tonight 2 links grow")
-  expect dusk_screen.contains("New for the memoir: Register.")
-  expect dusk_screen.contains("Nearly: Ivy (38 of 40), Mei (30 of 40) and Ruth (26 of 40).")
-}
-
-test "dusk doesn't count a link that stays as it is" {
-  var player = Player()
-  expect player.press(" \r\r")
-    .contains("She recalled 3 memories. Tonight 2 links grow and 12 fade.")
-  expect player.press("\r\r{down}{down} \r\r")
-    .contains("She recalled 4 memories. Tonight 2 links grow and 11 fade.")
-  expect player.press("\r\r\r\r")
-    .contains("She recalled 0 memories. Tonight 0 links grow and 13 fade.")
-}
-
-// Lives today's plan, and checks what dusk said against the garden of the next morning.
-fn Player.expect_true_forecast(edit self) {
-  before = copy @app.game.garden.links
-  at_dusk = @press("\r\r")
-  _ = @press("\r\r")
-
-  changes =
-    List.filled_by(before.size, i => @app.game.garden.links[i].strength - before[i].strength)
-  (grown, faded) = (changes.count(change => change > 0), changes.count(change => change < 0))
-  grow = if grown == 1 { "1 link grows" } else { "{grown} links grow" }
-  fade = if faded == 1 { "1 fades" } else { "{faded} fade" }
-  expect at_dusk.contains("Tonight {grow} and {fade}.")
-}
-
-test "what dusk says will grow and fade has done so by morning, in any game" (
-  good_days: u8,
-  days: UpTo12Days,
-) {
-  set_time_limit(120s)
-  var player = Player()
-  follow_walkthrough(edit player.app.game, good_days % (walkthrough.size + 1))
-  for picks in days {
-    leave_anyhow(edit player.app.game, picks)
-    player.expect_true_forecast()
-  }
-}
-
-test "dusk's count is true all the way down to the faintest garden" {
-  var player = Player()
-  while player.app.game.garden.links.any(link => link.strength > garden.faintest) {
-    player.expect_true_forecast()
-  }
-
-  // The seashell wakes the harbour and Tom, and no other link has anything left to lose.
-  while player.app.weekday() != :monday { player.expect_true_forecast() }
-  leave_things(edit player.app.game, [none, none, none, :seashell])
-  expect player.press("\r\r").contains("Tonight 1 link grows and 0 fade.")
-  expect player.press("\r\r\r\r").contains("Tonight 0 links grow and 1 fades.")
-}
-
-test "Enter lives the day, skips to dusk, reads her page and goes on to the next morning" {
-  var player = Player()
-  screen = player.press(" \r\r\r\r{left}")
-  expect screen.contains("Tuesday, day 2") and screen.contains("✿ Register")
-  expect player.app.in_hand == :photograph
-}
+import ./screen_tests/player { KeyChoices, Player, after_three_days }
 
 test "a small window asks for more room, and no key acts unseen" {
   var player = Player()
@@ -238,38 +123,6 @@ test "no caption is cut short on the way through a whole game" {
   }
 }
 
-test "her day names a keepsake in full" {
-  var player = Player()
-  follow_walkthrough(edit player.app.game)
-  leave_things(edit player.app.game, [none, none, :smoked_glass, none])
-  _ = player.press("\r")
-  while player.app.shown_hour() != :afternoon { _ = player.wait(1s) }
-  expect unwrapped(player.wait(4s)).contains("smoked glass.")
-}
-
-// Returns the text on the screen once the next line of her day has appeared, or else at dusk.
-fn Player.watch_next_line(edit self) -> Text {
-  edit playing = @app.replay else panic("there's no day to watch")
-  lines = playing.shown().size
-  while playing.shown().size == lines and not playing.is_over() { playing.tick() }
-  @press("")
-}
-
-test "no line of her day is cut short, whatever is left wherever and whenever" {
-  set_time_limit(120s)
-  var player = Player()
-  follow_walkthrough(edit player.app.game)
-  (weekday, hour, keepsake) = (each(Weekday.all), each(Hour.all), each(Keepsake.all))
-  while player.app.weekday() != weekday { _ = player.app.game.live_day() }
-  expect player.app.game.leave(hour, keepsake)
-
-  var screen = player.press("\r")
-  while not screen.contains("The day is over") {
-    expect not screen.contains("…")
-    screen = player.watch_next_line()
-  }
-}
-
 test "the evening's page tells the story, and what has turned up" {
   var player = Player()
   screen = player.press(" \r\r\r")
@@ -342,9 +195,6 @@ test "the help fits on one screen" {
   expect unwrapped(screen).contains("look back at any day, and q to quit.")
 }
 
-// Each key draws the whole screen several times, so thousands of them would take minutes.
-type KeyChoices = List<u8> where it.size <= 120
-
 test "no run of keys breaks the screen" (choices: KeyChoices, is_large: Bool) {
   set_time_limit(120s)
   var player = Player()
@@ -354,23 +204,6 @@ test "no run of keys breaks the screen" (choices: KeyChoices, is_large: Bool) {
     _ = player.press(keys[choice % keys.size])
     expect not player.wait(replay.tick_time).is_blank()
   }
-}
-
-test "one box of chalk fills the classroom, a pupil at a time" {
-  var player = Player()
-  follow_walkthrough(edit player.app.game, 7)
-  expect not player.press(" \r").contains("Present")
-
-  var seen = List<Int>()
-  while not player.wait(1s).contains("All present!") {
-    screen = player.press("")
-    expect screen.contains("▸morning")
-    for count in 0..6 {
-      if screen.contains("Present: {count}") { seen.push_unique(count) }
-    }
-  }
-
-  expect seen == [0, 1, 2, 3, 4, 5]
 }
 
 test "q asks first if days would be lost" {
@@ -388,12 +221,6 @@ test "from any screen, q gives all of the reason that a save failed" {
   player.app.keeping = :failed("{folders.join(" ")} overflowing")
   screen = player.press("q")
   expect folders.all(folder => screen.contains(folder)) and screen.contains("overflowing")
-}
-
-fn after_three_days() -> Player {
-  var player = Player()
-  expect player.press(three_days).contains("Thursday, day 4")
-  player
 }
 
 test "g on a page of the memoir shows that day's garden, and Enter traces in it" {
@@ -426,8 +253,8 @@ test "g on a page of the memoir shows that day's garden, and Enter traces in it"
 
 // Returns the memories that are lit in the garden.
 fn Player.lit(edit self) -> List<Memory> {
-  frame = @session.render((edit provider) => with ui.View = edit provider { show(edit @app) })
-  runs = frame.runs()
+  runs = @render()
+    .runs()
     .flat_map(row => row)
     .filter(run => Style { ..run.style, reverse: false } == inks.awake)
   Memory.all.filter(memory => runs.any(run => run.text.ends_with(" {memory.label}")))
@@ -694,13 +521,6 @@ test "any plan does just what the morning's walk said" (
     leave_anyhow(edit player.app.game, picks)
     player.expect_day_as_planned([memory])
   }
-}
-
-test "the morning's keys and the help name the notebook" {
-  var player = Player()
-  expect player.press("").lines()[23].trim()
-    == "↑↓ place ←→ thing Space leave Enter begin g garden m memoir n notebook ? help"
-  expect unwrapped(player.press("?")).contains("n for your notebook")
 }
 
 test "n opens the notebook, and n or Esc closes it" {
