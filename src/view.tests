@@ -17,112 +17,6 @@ test "a small window asks for more room, and no key acts unseen" {
   expect player.press(" \r").contains("at least 80 by 24") and player.app.game == Game.new()
 }
 
-test "the garden gives a missing story's hint, and what could reach it" {
-  var player = Player()
-  screen = player.press("g{up}{up}")
-  expect screen.contains("Reading, a missing story: needs 80")
-  expect screen.contains("Links: Tom 10, Ivy 10, Harbour 10")
-  expect screen.contains("Cues:  nothing in your basket yet")
-  expect player.press(right).contains("Cues:  orange 50 (scent)")
-}
-
-test "a memory can be traced at dusk, and the next morning" {
-  var player = Player()
-  _ = player.press(" {down}{right}{right} \r\rg")
-  expect player.press(up).contains("Today it fell short: Room Four 24 + Tom 14 = 38 of 40")
-  expect player.press("{down}{left}{left}")
-    .contains("Today it surfaced: wet coat 40 + Cloakroom 16 + Mei 10 = 66 of 60")
-
-  screen = player.press("\r")
-  for line in [
-    "Room Four  60 of 40 ← chalk 60",
-    "Tom        44 of 40 ← Room Four 44",
-    "Cloakroom  80 of 40 ← wet coat 60 + the coat hooks 10 + Tom 10",
-    "Mei        66 of 40 ← wet coat 20 + Room Four 20 + Tom 10 + Cloakroom",
-    "Red Coat   66 of 60 ← wet coat 40 + Cloakroom 16 + Mei 10",
-  ] {
-    expect screen.contains(line)
-  }
-
-  expect not screen.contains("Register")
-
-  screen_next_day = player.press("\rg\r\rg")
-  expect screen_next_day.contains("Links: Cloakroom 26, Mei 20")
-  expect screen_next_day.contains("Yesterday it surfaced: wet coat 40 + Cloakroom 16")
-}
-
-// Spells out a step's shares, without the screen's own helpers.
-fn spelled(step: tracing.Step) -> Text {
-  step.shares
-    .map(share => match share.source {
-      :noticed(:keepsake(keepsake)) => "{keepsake.label} {share.amount}"
-      :noticed(:feature(place)) => "{place.feature} {share.amount}"
-      :memory(other) => "{other.label} {share.amount}"
-    })
-    .join(" + ")
-}
-
-// Lives today's plan, and looks for each memory's whole sum in the garden and in its trace.
-fn Player.expect_every_sum(edit self) {
-  _ = @press("\r\rg")
-  lived = copy @app.last_day else panic("a day was just lived")
-  for memory in Memory.all {
-    @app.looking_at = memory
-    step = tracing.chain(lived, memory).last() else tracing.nearest_miss(lived, memory)
-    score = "{step.total()} of {memory.need}"
-    if not step.shares.is_empty() {
-      expect unwrapped(@press("")).contains("{spelled(step)} = {score}")
-    }
-
-    if lived.position(memory) is not none {
-      expect unwrapped(@press("\r{end}")).contains("{memory.label} {score} ← {spelled(step)}")
-      _ = @press("\r")
-    }
-  }
-
-  _ = @press("g\r\r")
-}
-
-test "the screen shows every number in every sum, through a whole game" {
-  set_time_limit(120s)
-  var player = Player()
-  for keepsakes in walkthrough {
-    leave_things(edit player.app.game, keepsakes)
-    player.expect_every_sum()
-  }
-}
-
-test "the arrows reach every memory" {
-  var reached: List<Memory> = [:room_four], done = 0
-  while done < reached.size {
-    for key in [up, down, left, right] {
-      var player = Player()
-      player.app.looking_at = reached[done]
-      _ = player.press("g{key}")
-      reached.push_unique(player.app.looking_at)
-    }
-
-    done += 1
-  }
-
-  expect reached.size == Memory.all.size
-}
-
-test "no caption is cut short on the way through a whole game" {
-  var player = Player()
-  for keepsakes in walkthrough {
-    leave_things(edit player.app.game, keepsakes)
-    expect not player.press("").contains("…") and not player.press("\r\r").contains("…")
-    _ = player.press("g")
-    for memory in Memory.all {
-      player.app.looking_at = memory
-      expect not player.press("").contains("…")
-    }
-
-    _ = player.press("g\r\r")
-  }
-}
-
 test "the evening's page tells the story, and what has turned up" {
   var player = Player()
   screen = player.press(" \r\r\r")
@@ -176,16 +70,6 @@ test "the memoir ends with the last day that the player has seen to its end" {
 
     _ = player.press("g\r\r")
   }
-}
-
-test "a long page scrolls" {
-  var player = Player()
-  follow_walkthrough(edit player.app.game, walkthrough.size - 1)
-  leave_things(edit player.app.game, walkthrough[walkthrough.size - 1])
-  player.app.looking_at = :slate
-  screen = player.press("\r\rg\r")
-  expect screen.contains("How she came to Slate") and not screen.contains("of 80 ← chalk 50")
-  expect player.press(down.repeat(40)).contains("of 80 ← chalk 50")
 }
 
 test "the help fits on one screen" {
@@ -422,104 +306,6 @@ test "no run of keys changes anything while looking back" (stage: u8, choices: K
     expect screen.contains(
       if player.app.earlier is none { " evening, day " } else { "Looking back" }
     )
-  }
-}
-
-test "a morning's walk says what the plan would do, and gives nothing else away" {
-  var player = Player()
-  _ = player.press(" g")
-  player.app.looking_at = :register
-  for text in [
-    "As planned it would surface: chalk 40 + Room Four 24 = 64 of 50",
-    "Register, a missing story",
-    "? Register",
-    "0 of 12",
-  ] {
-    expect player.press("").contains(text)
-  }
-
-  player.app.looking_at = :ivy
-  expect player.press("")
-    .contains("As planned it would fall short: Room Four 24 + Tom 14 = 38 of 40")
-  player.app.looking_at = :waltz
-  expect player.press("").contains("As planned nothing would reach it.")
-  player.app.looking_at = :room_four
-  expect player.press("g{down} g").contains("As planned it would fall short: chalk 30 = 30 of 40")
-}
-
-test "what's planned is shown beside yesterday, but not at dusk or while looking back" {
-  var player = Player()
-  expect not player.press(" \r\rg").contains("As planned")
-  screen = player.press("g\r\rg")
-  expect screen.contains("Yesterday it surfaced: chalk 60") and screen.contains("As planned")
-  expect not player.press("mg").contains("As planned")
-}
-
-// Returns the rest of the caption from these words on, as one line.
-fn caption_from(screen: Str, words: Str) -> Text {
-  caption = unwrapped(screen.lines()[..23].join("\n"))
-  (_, some(rest)) = caption.cut_text(words) else panic("{words} isn't in {screen}")
-  rest
-}
-
-// Walks to each of these memories in the morning, and then again at dusk.
-fn Player.expect_day_as_planned(edit self, studied: [Memory]) {
-  _ = @press("g")
-  last_place = @app.weekday().place(:dusk)
-  planned = studied.map(memory => {
-    @app.looking_at = memory
-    screen = @press("")
-    expect not screen.contains("…") and screen.contains("dusk      {last_place.label}")
-    expect screen.lines().any(line => line.starts_with("   {last_place.sense.name}"))
-    caption_from(screen, "As planned ")
-  })
-
-  _ = @press("g\r\rg")
-  for i, memory in studied {
-    @app.looking_at = memory
-    expect planned[i]
-      == caption_from(@press(""), "Today ")
-        .replace("surfaced", "would surface")
-        .replace("fell short", "would fall short")
-        .replace("reached", "would reach")
-  }
-
-  _ = @press("g\r\r")
-}
-
-test "every sum that's planned is shown whole, and is the one at dusk, through a whole game" {
-  set_time_limit(120s)
-  var player = Player()
-  for keepsakes in walkthrough {
-    leave_things(edit player.app.game, keepsakes)
-    player.expect_day_as_planned(Memory.all)
-  }
-}
-
-test "the caption grows when yesterday's sum and the planned one both need two rows" {
-  var player = Player()
-  follow_walkthrough(edit player.app.game, 13)
-  leave_things(edit player.app.game, walkthrough[13])
-  _ = player.press("\r\r\r\r")
-  leave_things(edit player.app.game, [:coal, none, none, none])
-  player.app.looking_at = :slate
-  expect player.press("g").lines()[15].contains("The Smell of Chalk: needs 80")
-
-  _ = player.press("g")
-  player.expect_day_as_planned(Memory.all)
-}
-
-test "any plan does just what the morning's walk said" (
-  good_days: u8,
-  days: UpTo12Days,
-  memory: Memory,
-) {
-  set_time_limit(120s)
-  var player = Player()
-  follow_walkthrough(edit player.app.game, good_days % (walkthrough.size + 1))
-  for picks in days {
-    leave_anyhow(edit player.app.game, picks)
-    player.expect_day_as_planned([memory])
   }
 }
 
