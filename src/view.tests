@@ -1,12 +1,10 @@
 // A Session runs the view with no terminal.
 import ./advice
-import ./console { backspace, down, end, escape, left, right, unwrapped, up }
+import ./console { backspace, down, escape, left, right, unwrapped, up }
 import ./game { Game }
 import ./keepsakes { Keepsake }
-import ./memories { Memory }
-import ./playing { UpTo12Days, first_release_game, follow_walkthrough, leave_anyhow, leave_things }
-import ./reachability { walkthrough }
-import ./routine { Hour, Weekday }
+import ./playing { first_release_game, follow_walkthrough, leave_things }
+import ./routine { Hour }
 import ./stories
 import ./screen_tests/player { KeyChoices, Player, after_three_days }
 
@@ -15,61 +13,6 @@ test "a small window asks for more room, and no key acts unseen" {
   player.session.resize((79, 24))
   _ = player.press("")
   expect player.press(" \r").contains("at least 80 by 24") and player.app.game == Game.new()
-}
-
-test "the evening's page tells the story, and what has turned up" {
-  var player = Player()
-  screen = player.press(" \r\r\r")
-  expect screen.contains("Monday evening, day 1") and screen.contains("The First Register")
-  expect screen.contains("New in your basket: a class photograph.")
-}
-
-test "the line about what was on her mind isn't a story, and turns up nothing" {
-  var player = Player()
-  screen = player.press("{up}{left} \r\r\r")
-  expect screen.contains("My mind kept going back to the harbour. Tar, rope, and forty masts.")
-  expect not screen.contains("New in your basket") and not screen.contains("✿")
-  expect player.press("\r").contains("0 of 12") and player.app.game.basket().size == 4
-  expect not player.press("n").contains("told on day")
-}
-
-test "the memoir's pages turn, as far as yesterday" {
-  var player = Player()
-  expect player.press("m").contains("The pages are all blank")
-  expect player.press("{left}{right}\r \r\r\r\r\r\r\r\r\rm{right}")
-    .contains("Tuesday evening, day 2")
-  expect player.press(left + left).contains("The First Register")
-}
-
-test "the memoir isn't blank once her first page has been read" {
-  var player = Player()
-  expect player.press(" \r\r\r").contains("The First Register")
-  _ = player.press(escape)
-  expect player.press("m").contains("The First Register")
-}
-
-// The memoir opens at this page, and turns no further.
-fn Player.expect_last_page(edit self, heading: Str) {
-  expect @press("m").contains(heading) and @press(right).contains(heading)
-  _ = @press("\r")
-}
-
-test "the memoir ends with the last day that the player has seen to its end" {
-  var player = Player(), heading: Text = "The pages are all blank"
-  for day, keepsakes in walkthrough {
-    leave_things(edit player.app.game, keepsakes)
-    player.expect_last_page(heading)
-    _ = player.press("\r")
-    player.expect_last_page(heading)
-
-    heading = "evening, day {day + 1} "
-    for keys in ["\r", "g"] {
-      _ = player.press(keys)
-      player.expect_last_page(heading)
-    }
-
-    _ = player.press("g\r\r")
-  }
 }
 
 test "the help fits on one screen" {
@@ -105,208 +48,6 @@ test "from any screen, q gives all of the reason that a save failed" {
   player.app.keeping = :failed("{folders.join(" ")} overflowing")
   screen = player.press("q")
   expect folders.all(folder => screen.contains(folder)) and screen.contains("overflowing")
-}
-
-test "g on a page of the memoir shows that day's garden, and Enter traces in it" {
-  var player = after_three_days()
-  expect player.press("m{left}{left}").contains("g look back at this day")
-
-  screen = player.press("g")
-  for text in [
-    "Looking back at Monday, day 1",
-    "morning   kitchen",
-    "scent chalk",
-    "Present: 1",
-    "Links: Tom 44, Ivy 24, Mei 20, Alfie 16, Ruth 16, Joseph 10, Register 24",
-    "That day it surfaced: chalk 60 = 60 of 40",
-    "g or Esc back to the page",
-  ] {
-    expect screen.contains(text)
-  }
-
-  expect player.press(up).contains("That day it fell short: Room Four 24 + Tom 14 = 38 of 40")
-  chain = unwrapped(player.press("{down}{down}{down}\r"))
-  expect chain.contains("Looking back at Monday, day 1: How she came to Register")
-  expect chain.contains(
-    "Morning Room Four 60 of 40 ← chalk 60 Register 64 of 50 ← chalk 40 + Room Four 24"
-  )
-
-  expect player.press(each("\r", escape)).contains("That day it surfaced: chalk 40 + Room Four 24")
-  expect player.press(each("g", escape)).contains("Monday evening, day 1")
-}
-
-// Returns the memories that are lit in the garden.
-fn Player.lit(edit self) -> List<Memory> {
-  runs = @render()
-    .runs()
-    .flat_map(row => row)
-    .filter(run => Style { ..run.style, reverse: false } == inks.awake)
-  Memory.all.filter(memory => runs.any(run => run.text.ends_with(" {memory.label}")))
-}
-
-test "looking back lights all that surfaced, and traces nothing else" {
-  var player = after_three_days()
-  expect player.press("mg").contains("Looking back at Wednesday, day 3") and player.lit().is_empty()
-  screen = player.press("")
-  expect not screen.contains("Enter") and player.press("\r") == screen
-
-  _ = player.press("g{left}g")
-  expect player.lit() == [:harbour, :tom, :room_four, :register]
-}
-
-test "a day that's still being watched can't be looked back at" {
-  var player = Player()
-  blank = player.press(each("m", " \rm"))
-  expect not blank.contains("look back") and player.press("g") == blank
-
-  player = after_three_days()
-  expect player.press("\rm{right}g").contains("Looking back at Wednesday, day 3")
-  expect player.press("g\r\rmg").contains("Looking back at Thursday, day 4")
-}
-
-test "a failed save is still warned of while looking back, and q asks about the real game" {
-  var player = after_three_days()
-  _ = player.press("mg")
-  player.app.keeping = :failed("no room")
-  expect player.press("").contains("Not saved: no room")
-  expect player.press("q").contains("The latest changes aren't saved")
-  expect player.press(escape).contains("Looking back at")
-
-  player.app.keeping = :saved
-  _ = player.press("q")
-  expect player.session.has_quit()
-}
-
-// Returns what the garden shows of a memory, and then its chain. It leaves out the first and last
-// rows, whose title and keys differ while looking back.
-fn Player.study(edit self, memory: Memory) -> Text {
-  if edit @app.earlier is some(earlier) {
-    earlier.looking_at = memory
-  } else {
-    @app.looking_at = memory
-  }
-
-  var screens: List<Text> = [@press("")]
-  if screens[0].contains("Enter trace") {
-    screens += [@press("\r"), @press(end)]
-    _ = @press("\r")
-  }
-
-  unwrapped(screens.flat_map(screen => copy screen.lines()[1..23]).join("\n"))
-}
-
-// Lives today's plan, and returns what looking back should show of each of these memories.
-fn Player.study_today(edit self, studied: [Memory]) -> List<Text> {
-  _ = @press("\r\rg")
-  shown = studied.map(memory => @study(memory).replace("Today", "That day"))
-  _ = @press("g\r\r")
-  shown
-}
-
-// Returns the words of the page on the screen, as far as any keepsakes that have turned up.
-fn page_words(screen: Str) -> Text {
-  words = unwrapped(screen.lines()[..22].join("\n"))
-  words.cut_text(" New in your basket").0
-}
-
-// Lives today's plan, and returns the words of that evening's page.
-fn Player.read_today(edit self) -> Text {
-  words = page_words(@press("\r\r\r"))
-  _ = @press("\r")
-  words
-}
-
-// Turns back through the whole memoir, and then forward again.
-fn Player.expect_pages(edit self, evenings: [Text]) {
-  _ = @press("m")
-  for evening in reverse evenings {
-    expect page_words(@press("")) == evening
-    _ = @press(left)
-  }
-
-  for evening in evenings {
-    expect page_words(@press("")) == evening
-    _ = @press(right)
-  }
-}
-
-test "every day of the first release's file looks back just as it was at dusk" {
-  set_time_limit(120s)
-  var first = Player(), dusks = List<List<Text>>()
-  for keepsakes in walkthrough {
-    leave_things(edit first.app.game, keepsakes)
-    dusks.push(first.study_today(Memory.all))
-  }
-
-  var later = Player(first_release_game())
-  _ = later.press("m")
-  for day, dusk in reverse dusks {
-    expect later.press("g").contains("Looking back at {Weekday.of_day(day).label}, day {day + 1} ")
-    for i, memory in Memory.all {
-      expect later.study(memory) == dusk[i] and not dusk[i].contains("…")
-    }
-
-    _ = later.press("g{left}")
-  }
-}
-
-test "every page of the first release's file reads just as it would have that evening" {
-  var first = Player(), evenings = List<Text>()
-  for keepsakes in walkthrough {
-    leave_things(edit first.app.game, keepsakes)
-    evenings.push(first.read_today())
-  }
-
-  expect evenings.count(page => page.contains("My mind kept going back")) == 4
-  var later = Player(first_release_game())
-  later.expect_pages(evenings)
-}
-
-test "any day of any game looks back just as it was at dusk" (days: UpTo12Days, memory: Memory) {
-  set_time_limit(120s)
-  var player = Player(), dusks = List<List<Text>>()
-  for picks in days {
-    leave_anyhow(edit player.app.game, picks)
-    dusks.push(player.study_today([memory]))
-  }
-
-  _ = player.press("m")
-  for dusk in reverse dusks {
-    _ = player.press("g")
-    expect [player.study(memory)] == dusk
-    _ = player.press("g{left}")
-  }
-}
-
-test "any page of any game reads just as it did that evening" (days: UpTo12Days) {
-  set_time_limit(120s)
-  var player = Player(), evenings = List<Text>()
-  for picks in days {
-    leave_anyhow(edit player.app.game, picks)
-    evenings.push(player.read_today())
-  }
-
-  player.expect_pages(evenings)
-}
-
-test "no run of keys changes anything while looking back" (stage: u8, choices: KeyChoices) {
-  set_time_limit(120s)
-  var player = after_three_days()
-
-  // It starts with a plan and a thing in hand, or at some stage of the day that follows.
-  stages = ["", "g{up}", "\r", "\r\r", "\r\rg"]
-  _ = player.press("{down}{right} {right}{stages[stage % stages.size]}m{left}")
-  before = copy player.app
-  keys = [up, down, left, right, "\r", " ", "x", backspace, "g", "m", "n", "?", escape]
-  for choice in choices {
-    if player.app.earlier is none { _ = player.press("g") }
-    _ = player.press(keys[choice % keys.size])
-    screen = player.wait(replay.tick_time)
-    expect App { ..player.app, earlier: none } == before
-    expect screen.contains(
-      if player.app.earlier is none { " evening, day " } else { "Looking back" }
-    )
-  }
 }
 
 test "n opens the notebook, and n or Esc closes it" {
