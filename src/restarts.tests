@@ -1,33 +1,17 @@
 // These tests run several copies of the real main on one simulated machine.
 import bytes
-import file_details
 import sim
-import extra/tui
-import server/scenarios {
-  DiskFault, HostProcess, becomes_true, read_file_bytes, set_disk_fault, start_command, write_file,
-}
+import server/scenarios { DiskFault, HostProcess, read_file_bytes, set_disk_fault, start_command }
 import ./advice
 import ./app { App }
-import ./console { ctrl_c, ctrl_z, down, escape, left, right, three_days, unwrapped, up, whole_day }
+import ./console { ctrl_c, ctrl_z, down, left, right, unwrapped, up, whole_day }
 import ./game { Game }
 import ./main
 import ./memories
 import ./playing { first_release_save, follow_walkthrough }
-
-fn screen(process: HostProcess) -> Text {
-  var pane = tui.Pane.new(80, 24, 0)
-  _ = pane.push(process.terminal_output().bytes)
-  pane.frame(0).text()
-}
-
-// Types the keys, and waits for the screen to show the text.
-fn press(process: HostProcess, keys: Str, expected: Str) {
-  process.type_text(keys)
-  expect becomes_true(2s, () => screen(process).contains(expected))
-}
-
-fn saved_game() -> Game {
-  bytes.try_decode<Game>(read_file_bytes("ada") else panic("no file")) else panic("not a game")
+import ./program_tests/machine {
+  Storage, open_second_morning, play_three_days, press, saved_game, screen, second_morning,
+  set_storage, set_writable,
 }
 
 test "a game carries on after a kill" with scenarios {
@@ -56,12 +40,6 @@ test "a day that was quit during its replay can be traced after a restart" with 
   })
 }
 
-fn play_three_days() -> HostProcess {
-  player = start_command("ada", has_terminal: true)
-  press(player, "\r{three_days}", "Thursday, day 4")
-  player
-}
-
 test "an earlier day can be traced after a restart" with scenarios {
   run_as_written()  // If a key were lost, it would be another game.
   scenarios.run(main.main, autostart: false, () => {
@@ -75,27 +53,6 @@ test "an earlier day can be traced after a restart" with scenarios {
     expect unwrapped(screen(second)).contains(
       "Noon Harbour 40 of 40 ← the gulls 40 Afternoon Room Four 60 of 40 ← chalk 60 Tom 72 of 40 ← Room Four 50 + Harbour 22"
     )
-  })
-}
-
-test "looking back leaves the plan and the file as they were" with scenarios {
-  run_as_written()
-  scenarios.run(main.main, autostart: false, () => {
-    player = play_three_days()
-    press(player, "{right} ", "✓orange")
-    expect becomes_true(2s, () => saved_game().plan.keepsake_at(:morning) == :orange)
-    (morning, file) = (screen(player), read_file_bytes("ada"))
-    expect morning.contains("morning   shed") and morning.contains("scent orange")
-
-    press(player, "m{left}{left}g x", "Looking back at Monday, day 1")
-    scenarios.wait(2s)
-    expect read_file_bytes("ada") == file
-    press(player, "g", "Monday evening, day 1")
-    press(player, "\r", "Thursday, day 4")
-    expect screen(player) == morning
-
-    player.type_text("q")
-    expect player.wait_for_exit(1s) == 0 and read_file_bytes("ada") == file
   })
 }
 
@@ -155,27 +112,6 @@ test "the first release's finished game has the line, after the book is done" wi
   })
 }
 
-test "the notebook leaves the file as it was, until advice is taken" with scenarios {
-  run_as_written()
-  scenarios.run(main.main, autostart: false, () => {
-    player = start_command("ada", has_terminal: true)
-    press(player, "\r{right} ", "✓orange")
-    expect becomes_true(2s, () => saved_game().plan.keepsake_at(:morning) == :orange)
-    (morning, file) = (screen(player), read_file_bytes("ada"))
-
-    press(player, "nh", "A new story today")
-    scenarios.wait(2s)
-    press(player, escape + escape, "Your basket")
-    scenarios.wait(2s)
-    expect screen(player) == morning and read_file_bytes("ada") == file
-
-    press(player, "nh\r", "✓chalk")
-    expect screen(player).contains("Monday, day 1") and not screen(player).contains("✓orange")
-    expect becomes_true(2s, () => saved_game().plan.keepsake_at(:morning) == :chalk)
-    press(player, "\r\r", "New for the memoir: Register and Red Coat.")
-  })
-}
-
 // Returns the number of the day that the advice on the screen promises.
 fn promised_day(process: HostProcess, today: Int) -> Int {
   shown = screen(process)
@@ -200,20 +136,6 @@ test "a promise is kept, and never put off, with a restart on every morning" wit
       player.type_text("\r\rq")
       expect player.wait_for_exit(1s) == 0 and saved_game().today() == today
     }
-  })
-}
-
-test "of two copies that play at once, one is saved and the other is told" with scenarios {
-  scenarios.run(main.main, autostart: false, () => {
-    copies = [start_command("ada", has_terminal: true), start_command("ada", has_terminal: true)]
-    for each in copies { press(each, "\r", "Monday, day 1") }
-    copies[0].type_text(" \r")
-    copies[1].type_text("\r")
-    expect becomes_true(2s, () => copies.any(each => screen(each).contains("Not saved")))
-
-    for each in copies { each.type_text("qy") }
-    codes = [copies[0].wait_for_exit(1s), copies[1].wait_for_exit(1s)]
-    expect codes == if saved_game().memoir.tells(:register) { [0, 1] } else { [1, 0] }
   })
 }
 
@@ -242,25 +164,6 @@ test "whenever the disk fails, q either asks first or has every day saved" with 
   })
 }
 
-test "play goes on while another copy is stuck in a save, and is saved after it" with scenarios {
-  run_as_written()
-  scenarios.run(main.main, autostart: false, () => {
-    stuck = start_command("ada", has_terminal: true)
-    press(stuck, "\r", "Monday, day 1")
-    player = start_command("ada", has_terminal: true)
-    press(player, "\r", "Monday, day 1")
-    set_disk_fault(:slow(20s))
-    stuck.type_text(" ")
-    scenarios.wait(1s)
-    set_disk_fault(:ok)
-
-    press(player, " \r", "Not saved")
-    press(player, "\r", "The day is over")
-    scenarios.wait(20s)
-    expect saved_game().memoir.tells(:register) and not screen(player).contains("Not saved")
-  })
-}
-
 const long_path = "documents/games/the_smell_of_chalk/ada_penhallow.save"
 
 test "q says why a save has failed, and not that the saved days are lost" with scenarios {
@@ -276,25 +179,6 @@ test "q says why a save has failed, and not that the saved days are lost" with s
     set_disk_fault(:ok)
     press(player, "", "Everything is saved now.")
   })
-}
-
-// Nothing was left on day 1, and it's the morning of day 2.
-fn second_morning() -> Game {
-  var game = Game.new()
-  _ = game.live_day()
-  game
-}
-
-fn set_writable(is_writable: Bool) {
-  file_details.chmod("ada", if is_writable { 0x1a4 } else { 0x124 })
-}
-
-fn open_second_morning(is_writable: Bool) -> HostProcess {
-  write_file("ada", bytes.encode(second_morning()))
-  set_writable(is_writable)
-  player = start_command("ada", has_terminal: true)
-  press(player, "", "Tuesday, day 2")
-  player
 }
 
 fn expect_to_reopen_with_chalk() {
@@ -380,13 +264,6 @@ fn App.make(edit self, move: Move) {
       @wake_up()
     }
   }
-}
-
-type Storage = working | read_only | full
-
-fn set_storage(storage: Storage) {
-  set_writable(storage is not :read_only)
-  set_disk_fault(if storage is :full { :full } else { :ok }, optional: true)
 }
 
 // Some moves that are typed together, after a pause in milliseconds, with the file in that state.
