@@ -132,3 +132,27 @@ test "a promise is kept, and never put off, with a restart on every morning" wit
     }
   })
 }
+
+test "the help opens until a day has begun, and says if the game won't be saved" with scenarios {
+  run_as_written()
+  warning = "This game won't be saved. To keep one, start it with a file's name."
+  scenarios.run(main.main, autostart: false, () => {
+    press(start_command("", has_terminal: true), "", warning)
+
+    first = start_command("ada", has_terminal: true)
+    press(first, "", "Enter go to her")
+    expect not screen(first).contains(warning)
+    first.type_text("\r q")
+    expect first.wait_for_exit(1s) == 0
+
+    second = start_command("ada", has_terminal: true)
+    press(second, "", "Enter go to her")
+    press(second, "\r", "✓chalk")
+    second.type_text("\rq")
+    expect second.wait_for_exit(1s) == 0
+
+    third = start_command("ada", has_terminal: true)
+    press(third, "", "Tuesday, day 2")
+    expect not third.terminal_output().contains("Ada Penhallow")
+  })
+}

@@ -2,7 +2,7 @@
 import /src/console { down, escape, left, right, unwrapped, up }
 import /src/game { Game }
 import /src/replay
-import ./player { KeyChoices, Player }
+import ./player { KeyChoices, Player, after_chalk_day }
 
 test "a small window asks for more room, and no key acts unseen" {
   var player = Player()
@@ -44,4 +44,16 @@ test "from any screen, q gives all of the reason that a save failed" {
   player.app.keeping = :failed("{folders.join(" ")} overflowing")
   screen = player.press("q")
   expect folders.all(folder => screen.contains(folder)) and screen.contains("overflowing")
+}
+
+test "each Esc goes back one screen, which is just as it was left" {
+  var player = after_chalk_day()
+  morning = player.press("")
+  notebook = player.press("n{down.repeat(7)}")
+  page = player.press("\r")
+  that_day = player.press("g")
+  expect notebook.contains("▸ ✿ Register") and page.contains("Monday evening, day 1")
+  expect player.press("\r").contains("Looking back at Monday, day 1: How she came to Room Four")
+
+  for left_as in [that_day, page, notebook, morning] { expect player.press(escape) == left_as }
 }

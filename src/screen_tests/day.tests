@@ -128,3 +128,15 @@ test "dusk's count is true all the way down to the faintest garden" {
   expect player.press("\r\r").contains("Tonight 1 link grows and 0 fade.")
   expect player.press("\r\r\r\r").contains("Tonight 0 links grow and 1 fades.")
 }
+
+test "her day waits while the help is open" {
+  var player = Player()
+  expect player.press(" \r?").contains("Ada Penhallow")
+  _ = player.wait(20s)
+  resumed = player.press("\r")
+  expect resumed.contains("▸morning") and resumed.contains("0 of 12 stories")
+  expect not resumed.contains("“")
+
+  dusk = player.wait(20s)
+  expect dusk.contains("The day is over") and dusk.contains("1 of 12 stories")
+}

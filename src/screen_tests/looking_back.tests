@@ -8,7 +8,7 @@ import /src/playing { UpTo12Days, first_release_game, leave_anyhow, leave_things
 import /src/reachability { walkthrough }
 import /src/replay
 import /src/routine { Weekday }
-import ./player { KeyChoices, Player, after_three_days }
+import ./player { KeyChoices, Player, after_chalk_day, after_three_days }
 
 test "g on a page of the memoir shows that day's garden, and Enter traces in it" {
   var player = after_three_days()
@@ -160,4 +160,16 @@ test "any day of any game looks back just as it was at dusk" (days: UpTo12Days, 
     expect [player.study(memory)] == dusk
     _ = player.press("g{left}")
   }
+}
+
+test "a look back is just as it was after keys in a window that was too small" {
+  var player = after_chalk_day()
+  before = player.press("mg{up}")
+  expect before.contains("Looking back at Monday, day 1")
+
+  player.session.resize((60, 20))
+  expect player.press("").contains("at least 80 by 24")
+  _ = player.press("g\r{left}")
+  player.session.resize((80, 24))
+  expect player.press("") == before
 }

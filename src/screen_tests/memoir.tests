@@ -1,5 +1,6 @@
 // The evening's page, and the memoir.
-import /src/console { escape, left, right, unwrapped, up }
+import /src/console { down, escape, left, right, unwrapped, up, whole_day }
+import /src/keepsakes { Keepsake }
 import /src/playing { UpTo12Days, first_release_game, leave_anyhow, leave_things }
 import /src/reachability { walkthrough }
 import ./player { Player }
@@ -107,4 +108,42 @@ test "any page of any game reads just as it did that evening" (days: UpTo12Days)
   }
 
   player.expect_pages(evenings)
+}
+
+test "at dusk, the memoir leads back to dusk, and only the evening's page leads on" {
+  var player = Player()
+  evening = player.press(" \r\r\r")
+  expect unwrapped(evening.lines()[..22].join("\n"))
+    .ends_with("New in your basket: a class photograph.")
+  dusk = player.press(escape)
+  expect dusk.contains("The day is over")
+
+  in_memoir = player.press("m")
+  expect page_words(in_memoir) == page_words(evening) and not in_memoir.contains("basket")
+  expect player.press("\r") == dusk
+  expect player.press("\r") == evening
+  expect player.press("\r").contains("Tuesday, day 2")
+}
+
+test "a page of three stories scrolls, and is at its top again when it's turned back to" {
+  var player = Player()
+  days: List<[Keepsake?; 4]> = [
+    [none, :wet_coat, none, :seashell],
+    [:wet_coat, none, none, :orange],
+    [:chalk, none, :toy_boat, :orange],
+  ]
+  for keepsakes in days {
+    leave_things(edit player.app.game, keepsakes)
+    _ = player.press(whole_day)
+  }
+
+  top = player.press("m")
+  for title in ["The First Register", "What Tom Could Read", "Seven Pieces"] {
+    expect top.contains(title)
+  }
+
+  last_words = "never been good at ordering."
+  expect not unwrapped(top).contains(last_words)
+  expect unwrapped(player.press(down.repeat(10))).contains(last_words)
+  expect player.press(left).contains("Tuesday evening, day 2") and player.press(right) == top
 }

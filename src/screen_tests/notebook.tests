@@ -6,7 +6,7 @@ import /src/memories
 import /src/playing { first_release_game, follow_walkthrough, leave_things }
 import /src/routine { Hour }
 import /src/stories
-import ./player { KeyChoices, Player, after_three_days }
+import ./player { KeyChoices, Player, after_chalk_day, after_three_days }
 
 test "n opens the notebook, and n or Esc closes it" {
   var player = Player()
@@ -162,4 +162,12 @@ test "no run of keys in the notebook changes the game, but for taking advice" (
     screen = player.press(key)
     expect player.app.game == expected
   }
+}
+
+test "the same advice comes back after the help or the memoir" {
+  var player = after_chalk_day()
+  advised = player.press("nh")
+  expect advised.contains("Your notebook: advice for today")
+  expect player.press("?").contains("Ada Penhallow") and player.press("\r") == advised
+  expect player.press("m").contains("Monday evening, day 1") and player.press("\r") == advised
 }

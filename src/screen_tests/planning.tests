@@ -1,5 +1,5 @@
 // Leaving things in the morning.
-import /src/console { down, right, unwrapped, up }
+import /src/console { backspace, down, right, unwrapped, up, whole_day }
 import ./player { Player }
 
 test "the basket says what a keepsake would stir in the chosen place" {
@@ -27,4 +27,17 @@ test "the morning's keys and the help name the notebook" {
   expect player.press("").lines()[23].trim()
     == "↑↓ place ←→ thing Space leave Enter begin g garden m memoir n notebook ? help"
   expect unwrapped(player.press("?")).contains("n for your notebook")
+}
+
+test "a refusal goes with the next move, and the thing in hand is kept overnight" {
+  var player = Player()
+  expect player.press(" {down}{right} {down}{right} {down}{right} ").contains("Three a day")
+  moved = player.press(up)
+  expect not moved.contains("Three a day") and moved.contains("✓wet coat")
+  taken_back = player.press(backspace)
+  expect not taken_back.contains("✓wet coat") and taken_back.contains("1 more to leave today")
+
+  morning = player.press(whole_day)
+  expect morning.contains("Tuesday, day 2") and morning.contains("▸morning")
+  expect morning.contains("Here it stirs Harbour 30 and Tom 15.")
 }

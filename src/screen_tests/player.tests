@@ -2,7 +2,7 @@
 import extra/term_ui as ui
 import extra/tui
 import /src/app { App }
-import /src/console { three_days }
+import /src/console { three_days, whole_day }
 import /src/game { Game }
 import /src/replay
 import /src/view
@@ -31,6 +31,13 @@ pub fn Player.wait(edit self, time: Duration) -> Text {
   }
 
   @press("")
+}
+
+// The chalk was left in the kitchen, and it's the morning of day 2.
+pub fn after_chalk_day() -> Player {
+  var player = Player()
+  expect player.press(" {whole_day}").contains("Tuesday, day 2")
+  player
 }
 
 pub fn after_three_days() -> Player {
