@@ -4,7 +4,7 @@ import ./app { App }
 import ./garden { Garden }
 import ./inks { Line, run }
 import ./memories { Memory }
-import ./pages { listed }
+import ./phrasing { capitalized, listed }
 import ./plan
 import ./replay { Beat, Replay }
 import ./stories
@@ -13,8 +13,6 @@ import ./tracing
 pub const caption_rows = 5
 
 pub data Caption { title: Text, lines: List<Line> }
-
-pub fn capitalized(text: Str) -> Text { text[..1].upper_ascii() + text[1..] }
 
 pub fn day_title(app: App) -> Text {
   name = "{app.weekday().label}, day {app.shown_day() + 1}"

@@ -1,11 +1,12 @@
 // Says what's known of one memory, and spells out the chain that woke it.
 import extra/term_ui as ui
 import ./app { App }
-import ./captions { Caption, capitalized }
+import ./captions { Caption }
 import ./day { Day, Share }
 import ./inks { Line, run }
 import ./keepsakes
 import ./memories { Memory }
+import ./phrasing { capitalized }
 import ./stories
 import ./tracing { Step }
 

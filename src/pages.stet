@@ -2,6 +2,7 @@
 import ./game { Game }
 import ./memories { Memory }
 import ./musing
+import ./phrasing { listed }
 import ./routine { Hour, Weekday }
 import ./stories
 
@@ -73,10 +74,4 @@ fn opening(game: Game, day: Size) -> Text {
 
   if found.is_empty() { return "Pottered. Everything was just where I had left it." }
   "Somebody had left {listed(found)}."
-}
-
-// Joins the items as in "a, b and c".
-pub fn listed(items: [Text]) -> Text {
-  if items.size < 2 { return items.join("") }
-  "{items[..items.size - 1].join(", ")} and {items[items.size - 1]}"
 }

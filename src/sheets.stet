@@ -6,7 +6,7 @@ import ./game { Game }
 import ./inks { key_line }
 import ./inspection
 import ./keepsakes
-import ./pages { listed }
+import ./phrasing { listed }
 import ./routine { Weekday }
 
 const paper_columns = 78
