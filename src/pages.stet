@@ -1,5 +1,6 @@
 // Puts each evening's page of the memoir into words.
 import ./game { Game }
+import ./memoir { Memoir }
 import ./memories { Memory }
 import ./musing
 import ./phrasing { listed }
@@ -16,6 +17,22 @@ const quiet_evenings: List<Text> = [
   "A short entry. The cat has the better half of the desk.",
 ]
 
+const farewell = "That is all of them, present and correct. To whoever has been leaving things about: I was a teacher, dear. I always knew. Thank you."
+const book_is_done = "The book is done, so I only sat and enjoyed the company."
+
+type Evening = new_stories | last_stories | quiet | after_the_book
+
+fn kind_of_evening(memoir: Memoir, day: Size) -> Evening {
+  has_story = not memoir.page(day).is_empty()
+  is_book_done = memoir.is_complete() and memoir.entries.all(entry => entry.day <= day)
+  match (has_story, is_book_done) {
+    (true, false) => :new_stories
+    (true, true) => :last_stories
+    (false, false) => :quiet
+    (false, true) => :after_the_book
+  }
+}
+
 // Returns what she wrote on the evening of a day that's over.
 pub fn page(game: Game, day: Size) -> List<Paragraph> {
   require day < game.today()
@@ -25,33 +42,31 @@ pub fn page(game: Game, day: Size) -> List<Paragraph> {
     result.last() == :prose(line_about(memory))
   }
 
-  moments = game.memoir.page(day)
-  var paragraphs: List<Paragraph> = [:prose(opening(game, day))]
-  for moment in moments {
+  rest: List<Paragraph> = match kind_of_evening(game.memoir, day) {
+    :new_stories => stories_told(game.memoir, day)
+    :last_stories => stories_told(game.memoir, day) + [:prose(farewell)]
+    :quiet => [:prose(mind_line(game, day) else quiet_evenings[day % quiet_evenings.size])]
+    :after_the_book => match mind_line(game, day) {
+      some(line) => [:prose(book_is_done), :prose(line)]
+      none => [:prose(book_is_done)]
+    }
+  }
+
+  [Paragraph.prose(opening(game, day))] + rest
+}
+
+fn stories_told(memoir: Memoir, day: Size) -> List<Paragraph> {
+  memoir.page(day).flat_map(moment => {
     words = stories.words(moment)
-    paragraphs.push(:heading(words.title))
-    paragraphs.push(:prose(words.story))
-  }
+    [Paragraph.heading(words.title), :prose(words.story)]
+  })
+}
 
-  is_finished = game.memoir.is_complete() and game.memoir.entries.all(entry => entry.day <= day)
-  if is_finished and not moments.is_empty() {
-    paragraphs.push(
-      :prose(
-        "That is all of them, present and correct. To whoever has been leaving things about: I was a teacher, dear. I always knew. Thank you."
-      )
-    )
-  } else if is_finished {
-    paragraphs.push(:prose("The book is done, so I only sat and enjoyed the company."))
-  }
+// Returns the line about what was on her mind, or none if no name or room surfaced that day.
+fn mind_line(game: Game, day: Size) -> Text? {
+  require day < game.today()
 
-  if not moments.is_empty() { return paragraphs }
-  if musing.on_her_mind(game, day) is some(memory) {
-    paragraphs.push(:prose(line_about(memory)))
-  } else if not is_finished {
-    paragraphs.push(:prose(quiet_evenings[day % quiet_evenings.size]))
-  }
-
-  paragraphs
+  line_about(try musing.on_her_mind(game, day))
 }
 
 fn line_about(memory: Memory) -> Text {
