@@ -6,6 +6,7 @@ import ./game { Game }
 import ./inks { key_line }
 import ./inspection
 import ./keepsakes
+import ./memories { Memory }
 import ./phrasing { listed }
 import ./routine { Weekday }
 
@@ -20,58 +21,72 @@ const help: List<Text> = [
 
 pub fn show(edit app: App, sheet: Sheet) {
   match sheet {
-    :help => {
-      paper("The Smell of Chalk", () => {
-        for paragraph in help { ui.text(paragraph) }
-        ui.text(
-          "Press g to walk the garden, for hints and to trace a memory, and n for your notebook, to plan her days. Press x to take a thing back, m to read the memoir and look back at any day, and q to quit.",
-          style: inks.muted,
-        )
-      })
+    :help => show_help(edit app)
+    :chain(memory) => show_chain(edit app, memory)
+    :evening(page) => show_evening(edit app, page)
+    :memoir(open) => show_memoir(edit app, open)
+  }
+}
 
-      if app.keeping is :no_file {
-        ui.label(
-          "This game won't be saved. To keep one, start it with a file's name.",
-          style: inks.muted,
-        )
-      }
+fn show_help(edit app: App) {
+  paper("The Smell of Chalk", () => {
+    for paragraph in help { ui.text(paragraph) }
+    ui.text(
+      "Press g to walk the garden, for hints and to trace a memory, and n for your notebook, to plan her days. Press x to take a thing back, m to read the memoir and look back at any day, and q to quit.",
+      style: inks.muted,
+    )
+  })
 
-      key_line([("Enter", "go to her"), ("q", "quit")])
-    }
-    :chain(memory) => {
-      lived = app.last_day else panic("a chain is opened only after a day")
-      title = "How she came to {memory.label}"
-      paper(
-        if app.is_looking_back { "{captions.day_title(app)}: {title}" } else { title },
-        () => inspection.show_chain(lived, memory),
-      )
-      key_line([("↑↓", "scroll"), ("Enter", "back")])
-    }
-    :evening(page) => {
-      paper(heading(page.day), () => {
-        show_page(page)
-        show_finds(app.game, page.day)
-      })
-
-      key_line([("↑↓", "scroll"), ("Enter", "next morning"), ("Esc", "back to the garden")])
-      if ui.is_pressed(:enter) { app.wake_up() }
-    }
-    :memoir(open) => {
-      var keys: List<(Str, Str)> = [("←→", "turn the page"), ("↑↓", "scroll"), ("Enter", "back")]
-      if open is some(page) {
-        paper(heading(page.day), () => show_page(page))
-        keys.insert(2, ("g", "look back at this day"))
-        if ui.is_pressed(:char('g')) { app.look_back(page.day) }
-      } else {
-        paper("Her memoir", () => ui.text("The pages are all blank. She writes in the evenings."))
-      }
-
-      key_line(keys)
-      if ui.is_pressed(:left) { app.turn_page(-1) }
-      if ui.is_pressed(:right) { app.turn_page(1) }
-    }
+  if app.keeping is :no_file {
+    ui.label(
+      "This game won't be saved. To keep one, start it with a file's name.",
+      style: inks.muted,
+    )
   }
 
+  key_line([("Enter", "go to her"), ("q", "quit")])
+
+  if ui.is_pressed(:enter) or ui.is_pressed(:escape) { app.sheet = none }
+}
+
+fn show_chain(edit app: App, memory: Memory) {
+  lived = app.last_day else panic("a chain is opened only after a day")
+  title = "How she came to {memory.label}"
+  paper(
+    if app.is_looking_back { "{captions.day_title(app)}: {title}" } else { title },
+    () => inspection.show_chain(lived, memory),
+  )
+  key_line([("↑↓", "scroll"), ("Enter", "back")])
+
+  if ui.is_pressed(:enter) or ui.is_pressed(:escape) { app.sheet = none }
+}
+
+fn show_evening(edit app: App, page: Page) {
+  paper(heading(page.day), () => {
+    show_page(page)
+    show_finds(app.game, page.day)
+  })
+
+  key_line([("↑↓", "scroll"), ("Enter", "next morning"), ("Esc", "back to the garden")])
+
+  if ui.is_pressed(:enter) { app.wake_up() }
+  if ui.is_pressed(:escape) { app.sheet = none }
+}
+
+fn show_memoir(edit app: App, open: Page?) {
+  var keys: List<(Str, Str)> = [("←→", "turn the page"), ("↑↓", "scroll"), ("Enter", "back")]
+  if open is some(page) {
+    paper(heading(page.day), () => show_page(page))
+    keys.insert(2, ("g", "look back at this day"))
+  } else {
+    paper("Her memoir", () => ui.text("The pages are all blank. She writes in the evenings."))
+  }
+
+  key_line(keys)
+
+  if ui.is_pressed(:left) { app.turn_page(-1) }
+  if ui.is_pressed(:right) { app.turn_page(1) }
+  if open is some(page) and ui.is_pressed(:char('g')) { app.look_back(page.day) }
   if ui.is_pressed(:enter) or ui.is_pressed(:escape) { app.sheet = none }
 }
 
