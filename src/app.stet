@@ -2,13 +2,13 @@
 import ./advice { Advice }
 import ./day { Day }
 import ./game { Game }
-import ./garden { Garden }
 import ./keepsakes { Keepsake }
 import ./memories { Memory }
 import ./outlook { Outlook }
 import ./pages { Paragraph }
 import ./replay { Replay }
-import ./routine { Hour, Place, Weekday }
+import ./routine { Hour, Weekday }
+import ./shown_day { ShownDay }
 
 // It's worked out once, as it's turned to, since that may live all the days before it again.
 pub data Page { day: Size, paragraphs: List<Paragraph> }
@@ -47,38 +47,9 @@ pub data App {
   is_looking_back: Bool = false,
 }
 
-pub fn App.shown_day(self) -> Size {
-  if @replay is none { @game.today() } else { @game.today() - 1 }
-}
-
-pub fn App.shown_garden(self) -> Garden {
-  if @replay is some(playing) { playing.day.garden } else { @game.garden }
-}
-
-pub fn App.weekday(self) -> Weekday { Weekday.of_day(@shown_day()) }
-
-pub fn App.shown_hour(self) -> Hour {
-  if @replay is some(playing) { playing.hour() } else { @hour }
-}
-
-pub fn App.place(self) -> Place { @weekday().place(@shown_hour()) }
-
-pub fn App.keepsake_at(self, hour: Hour) -> Keepsake? {
-  if @replay is none {
-    @game.plan.keepsake_at(hour)
-  } else {
-    @game.past[@shown_day()].keepsake_at(hour)
-  }
-}
-
-// Returns the stories that the player has seen surface, which leaves out any still to be replayed.
-pub fn App.told(self) -> List<Memory> {
-  @game.memoir.entries
-    .filter(
-      entry => entry.day < @shown_day()
-        or (@replay is some(playing) and playing.awake().has(entry.moment))
-    )
-    .map(entry => entry.moment)
+pub fn App.shown_day(self) -> ShownDay {
+  playing = @replay else return ShownDay.planned(@game, @hour)
+  ShownDay.replayed(@game, playing)
 }
 
 pub fn App.move_hour(edit self, by: Int) {
@@ -132,12 +103,12 @@ pub fn App.can_trace(self) -> Bool {
 
 // A day's page can be read once the player has seen that day to its end.
 pub fn App.page_count(self) -> Size {
-  if @replay is some(playing) and not playing.is_over() { @shown_day() } else { @game.today() }
+  if @replay is some(playing) and not playing.is_over() { @game.today() - 1 } else { @game.today() }
 }
 
 fn App.page(self, day: Size) -> Page { Page { day, paragraphs: pages.page(@game, day) } }
 
-pub fn App.open_evening(edit self) { @sheet = :evening(@page(@shown_day())) }
+pub fn App.open_evening(edit self) { @sheet = :evening(@page(@game.today() - 1)) }
 
 // Opens the memoir at its last page.
 pub fn App.open_memoir(edit self) {

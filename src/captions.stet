@@ -1,12 +1,15 @@
 // The text below the garden.
 import extra/tui { Style }
 import ./app { App }
+import ./game { Game }
 import ./garden { Garden }
 import ./inks { Line, run }
 import ./memories { Memory }
 import ./phrasing { capitalized, listed }
 import ./plan
 import ./replay { Beat, Replay }
+import ./routine { Place }
+import ./shown_day { ShownDay }
 import ./stories
 import ./tracing
 
@@ -15,7 +18,7 @@ pub const caption_rows = 5
 pub data Caption { title: Text, lines: List<Line> }
 
 pub fn day_title(app: App) -> Text {
-  name = "{app.weekday().label}, day {app.shown_day() + 1}"
+  name = app.shown_day().name()
   if app.is_looking_back { "Looking back at {name}" } else { name }
 }
 
@@ -32,20 +35,21 @@ pub fn basket(app: App) -> Caption {
     }))
   }
 
-  pulls = plan.pulls_in(app.place(), app.in_hand).map(((memory, pull)) => "{memory.label} {pull}")
+  place = app.game.weekday().place(app.hour)
+  pulls = plan.pulls_in(place, app.in_hand).map(((memory, pull)) => "{memory.label} {pull}")
   lines.push([run("Here it stirs "), run(listed(pulls), inks.stirred), run(".")])
-  lines.push(advice(app))
+  lines.push(advice(app, place))
 
   left = plan.keepsakes_a_day - app.game.plan.placings.size
   Caption { title: "Your basket: {left} more to leave today", lines }
 }
 
-fn advice(app: App) -> Line {
+fn advice(app: App, place: Place) -> Line {
   if app.was_refused {
     return [run("Three a day, or she'll suspect. Take one back first, with x.", inks.warning)]
   }
 
-  (place, sense) = (app.place(), app.in_hand.sense)
+  sense = app.in_hand.sense
   fit = if place.sense == sense {
     "A good place for {sense.name}."
   } else {
@@ -58,17 +62,17 @@ fn advice(app: App) -> Line {
   ]
 }
 
-pub fn narration(app: App, playing: Replay) -> Caption {
-  lines = playing.shown().last_items(caption_rows).map(beat => narrate(app, playing, beat))
+pub fn narration(shown: ShownDay, playing: Replay) -> Caption {
+  lines = playing.shown().last_items(caption_rows).map(beat => narrate(shown, playing, beat))
   Caption { title: "Her day", lines }
 }
 
 // Each beat has one row, so a keepsake goes by its short label.
-fn narrate(app: App, playing: Replay, beat: Beat) -> Line {
+fn narrate(shown: ShownDay, playing: Replay, beat: Beat) -> Line {
   match beat {
     :arrive(hour) => {
-      place = app.weekday().place(hour)
-      things = if app.keepsake_at(hour) is some(keepsake) {
+      place = shown.weekday().place(hour)
+      things = if shown.plan.keepsake_at(hour) is some(keepsake) {
         "{place.feature}, and the {keepsake.label}"
       } else {
         "only {place.feature}"
@@ -95,14 +99,14 @@ fn forecast(today: Garden, tomorrow: Garden) -> Text {
 
 const misses_shown = 3
 
-pub fn day_summary(app: App, playing: Replay) -> Caption {
+pub fn day_summary(game: Game, playing: Replay) -> Caption {
   recalled = playing.day.recalled()
-  tonight = forecast(playing.day.garden, app.game.garden)
+  tonight = forecast(playing.day.garden, game.garden)
   var lines: List<Line> = [
     [run("She recalled {recalled.size.with_noun("memory", "memories")}. {tonight}")],
   ]
 
-  fresh = app.game.memoir.page(app.shown_day()).map(moment => "{moment.label}")
+  fresh = game.memoir.page(game.today() - 1).map(moment => "{moment.label}")
   if not fresh.is_empty() {
     lines.push([run("New for the memoir: {listed(fresh)}.", inks.blossom)])
   }

@@ -11,11 +11,12 @@ import ./stories
 import ./tracing { Step }
 
 pub fn caption(app: App, memory: Memory) -> Caption {
+  shown = app.shown_day()
   words = stories.words(memory)
-  is_missing = memory.kind == :moment and not app.told().has(memory)
+  is_missing = memory.kind == :moment and not shown.told.has(memory)
   title = if is_missing { "{memory.label}, a missing story" } else { words.title }
-  links = app.shown_garden().links
-    .filter_map(link => "{(try link.other_end(memory)).label} {link.strength}")
+  links =
+    shown.garden.links.filter_map(link => "{(try link.other_end(memory)).label} {link.strength}")
 
   var lines: List<Line> = [
     [run(words.hint, inks.musing)],

@@ -83,7 +83,7 @@ fn in_words(prospect: Prospect, today: Size) -> tui.Run {
 fn show_advice(edit app: App, advice: Advice?) {
   inks.rule("Your notebook: advice for today")
   ui.column(height: :fill, gap: 1, padding: (2, 1), () => if advice is some(given) {
-    show_plan(given.plan, app.weekday())
+    show_plan(given.plan, app.game.weekday())
     show_promise(given.promised_day, app.game.today())
   } else {
     ui.text("The book is done. All twelve stories are told, so there's nothing left to plan.")

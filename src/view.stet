@@ -1,18 +1,16 @@
 // What the screen shows, and what each key does.
 import extra/term_ui as ui
-import extra/tui { Frame, Style }
 import ./app { App, Keeping }
-import ./captions { Caption, caption_rows }
+import ./board
+import ./captions
 import ./garden_view { Scene, Spark }
 import ./inks { key_line }
 import ./inspection
 import ./keepsakes
-import ./memories
 import ./notebook
-import ./pictures { picture_columns, picture_rows }
 import ./replay { Replay }
-import ./routine { Hour }
 import ./sheets
+import ./shown_day { ShownDay }
 import ./tracing
 
 const least_columns = 80
@@ -52,7 +50,7 @@ pub fn show(edit app: App) {
 fn show_day(edit app: App, keeping: Keeping) {
   if app.sheet is some(sheet) { return sheets.show(edit app, sheet) }
 
-  top_line(app, keeping)
+  board.top_line(captions.day_title(app), app.shown_day(), keeping)
   if app.is_walking {
     walking(edit app)
   } else if app.replay is some(playing) {
@@ -90,9 +88,10 @@ fn confirm_quit(edit app: App) {
 
 fn planning(edit app: App) {
   stirred = keepsakes.stirs(app.in_hand).map(((memory, _)) => memory)
-  board(
-    app,
-    Scene { links: app.game.garden.links, told: app.told(), stirred },
+  shown = app.shown_day()
+  board.show(
+    shown,
+    Scene { links: shown.garden.links, told: shown.told, stirred },
     captions.basket(app),
   )
 
@@ -123,7 +122,8 @@ fn planning(edit app: App) {
 }
 
 fn watching(edit app: App, playing: Replay) {
-  var scene = lit_scene(app, playing)
+  shown = app.shown_day()
+  var scene = lit_scene(shown, playing)
   scene.stirred = playing.day.cues.filter(cue => cue.hour == playing.hour()).map(cue => cue.memory)
   if playing.spark() is some((position, ticks)) {
     step = tracing.step_at(playing.day, position)
@@ -131,7 +131,7 @@ fn watching(edit app: App, playing: Replay) {
     scene.sparks = step.feeders().map(from => Spark { from, to: step.memory, percent })
   }
 
-  board(app, scene, captions.narration(app, playing))
+  board.show(shown, scene, captions.narration(shown, playing))
   key_line([("Enter", "skip to dusk"), ("q", "quit")])
 
   if edit app.replay is some(running) and ui.every("replay", replay.tick_time) { running.tick() }
@@ -139,21 +139,23 @@ fn watching(edit app: App, playing: Replay) {
 }
 
 fn dusk(edit app: App, playing: Replay) {
-  board(app, lit_scene(app, playing), captions.day_summary(app, playing))
+  shown = app.shown_day()
+  board.show(shown, lit_scene(shown, playing), captions.day_summary(app.game, playing))
   key_line([("Enter", "read her page"), ("g", "trace in the garden"), ("q", "quit")])
 
   if ui.is_pressed(:enter) { app.open_evening() }
   if ui.is_pressed(:char('g')) { app.is_walking = true }
 }
 
-fn lit_scene(app: App, playing: Replay) -> Scene {
+fn lit_scene(shown: ShownDay, playing: Replay) -> Scene {
   (links, awake) = (playing.day.garden.links, playing.awake())
-  Scene { links, told: app.told(), awake, glowing: links.filter(link => link.is_used_by(awake)) }
+  Scene { links, told: shown.told, awake, glowing: links.filter(link => link.is_used_by(awake)) }
 }
 
 fn walking(edit app: App) {
-  links = app.shown_garden().links
-  var scene = Scene { links, told: app.told(), selected: app.looking_at }
+  shown = app.shown_day()
+  links = shown.garden.links
+  var scene = Scene { links, told: shown.told, selected: app.looking_at }
   if app.last_day is some(lived) {
     steps = tracing.chain(lived, app.looking_at)
     scene.awake = steps.map(step => step.memory)
@@ -163,7 +165,7 @@ fn walking(edit app: App) {
     if app.is_looking_back { scene.awake = lived.recalled() }
   }
 
-  board(app, scene, inspection.caption(app, app.looking_at))
+  board.show(shown, scene, inspection.caption(app, app.looking_at))
   back = if app.is_looking_back { ("g or Esc", "back to the page") } else { ("g", "back") }
   var keys: List<(Str, Str)> = [("↑↓←→", "walk"), back, ("q", "quit")]
   if app.can_trace() { keys.insert(1, ("Enter", "trace the whole chain")) }
@@ -175,73 +177,4 @@ fn walking(edit app: App) {
   if ui.is_pressed(:right) { app.walk_across(1) }
   if app.can_trace() and ui.is_pressed(:enter) { app.sheet = :chain(app.looking_at) }
   if ui.is_pressed(:char('g')) or ui.is_pressed(:escape) { app.is_walking = false }
-}
-
-fn top_line(app: App, keeping: Keeping) {
-  ui.row(gap: 1, () => {
-    ui.label(captions.day_title(app), style: inks.strong)
-    warning = if keeping is :failed(reason) { "Not saved: {reason}" } else { "" }
-    ui.label(warning, style: inks.warning, align: :center, width: :fill)
-    ui.label("✿ {app.told().size} of {memories.moments.size} stories", style: inks.blossom)
-  })
-}
-
-// Her day on the left, the garden beside it, and a caption below.
-fn board(app: App, scene: Scene, caption: Caption) {
-  ui.row(height: :fill, gap: 1, () => {
-    ui.with_size(width: :fixed(picture_columns), (_, rows) => {
-      // A tall caption takes the gap below the picture, and then its floor, but none of her day.
-      above = (rows - routine_rows).clamp(0, picture_rows + 1)
-      ui.canvas(height: :fixed(above), (edit frame) => draw_picture(edit frame, app))
-      ui.canvas((edit frame) => draw_routine(edit frame, app))
-    })
-
-    ui.canvas((edit frame) => garden_view.draw(edit frame, scene))
-  })
-
-  inks.rule(caption.title)
-
-  // The empty column keeps the usual height, and the caption grows past that if its sums need to.
-  ui.row(height: :fit, () => {
-    ui.column(width: :fixed(0), height: :fixed(caption_rows), () => {})
-    ui.column(width: :fill, () => for line in caption.lines { ui.styled_text(line) })
-  })
-}
-
-// She's back in Room Four for the rest of any hour in which it or a pupil surfaces, and at dusk.
-fn draw_picture(edit frame: Frame, app: App) {
-  playing = app.replay else return pictures.draw_place(edit frame, app.place(), false)
-  awake = playing.awake()
-  on_her_mind = playing.day.recalls[..awake.size].filter(
-    recall => playing.is_over() or recall.hour == playing.hour()
-  )
-  is_in_class =
-    on_her_mind.any(recall => recall.memory == :room_four or pictures.pupils.has(recall.memory))
-  if is_in_class and awake.has(:room_four) {
-    pictures.draw_classroom(edit frame, awake)
-  } else {
-    pictures.draw_place(edit frame, app.place(), not on_her_mind.is_empty())
-  }
-}
-
-const routine_rows = 2 * Hour.all.size
-
-fn draw_routine(edit frame: Frame, app: App) {
-  for i, hour in Hour.all {
-    (row, place) = (2 * i, app.weekday().place(hour))
-    is_here = hour == app.shown_hour()
-    frame.put(
-      0,
-      row,
-      "{if is_here { "▸" } else { " " }}{hour.name}",
-      if is_here { inks.strong } else { inks.muted },
-    )
-    frame.put(11, row, place.label, if is_here { inks.strong } else { inks.plain })
-    frame.put(2, row + 1, place.sense.name, inks.of_sense(place.sense))
-    if app.keepsake_at(hour) is some(keepsake) {
-      frame.put(8, row + 1, keepsake.label, Style { ..inks.of_sense(keepsake.sense), bold: true })
-    } else {
-      frame.put(11, row + 1, "·", inks.faint)
-    }
-  }
 }

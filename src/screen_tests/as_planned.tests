@@ -45,7 +45,7 @@ fn caption_from(screen: Str, words: Str) -> Text {
 // Walks to each of these memories in the morning, and then again at dusk.
 fn Player.expect_day_as_planned(edit self, studied: [Memory]) {
   _ = @press("g")
-  last_place = @app.weekday().place(:dusk)
+  last_place = @app.game.weekday().place(:dusk)
   planned = studied.map(memory => {
     @app.looking_at = memory
     screen = @press("")

@@ -52,7 +52,7 @@ test "her day names a keepsake in full" {
   follow_walkthrough(edit player.app.game)
   leave_things(edit player.app.game, [none, none, :smoked_glass, none])
   _ = player.press("\r")
-  while player.app.shown_hour() != :afternoon { _ = player.wait(1s) }
+  while player.app.shown_day().hour != :afternoon { _ = player.wait(1s) }
   expect unwrapped(player.wait(4s)).contains("smoked glass.")
 }
 
@@ -69,7 +69,7 @@ test "no line of her day is cut short, whatever is left wherever and whenever" {
   var player = Player()
   follow_walkthrough(edit player.app.game)
   (weekday, hour, keepsake) = (each(Weekday.all), each(Hour.all), each(Keepsake.all))
-  while player.app.weekday() != weekday { _ = player.app.game.live_day() }
+  while player.app.game.weekday() != weekday { _ = player.app.game.live_day() }
   expect player.app.game.leave(hour, keepsake)
 
   var screen = player.press("\r")
@@ -123,7 +123,7 @@ test "dusk's count is true all the way down to the faintest garden" {
   }
 
   // The seashell wakes the harbour and Tom, and no other link has anything left to lose.
-  while player.app.weekday() != :monday { player.expect_true_forecast() }
+  while player.app.game.weekday() != :monday { player.expect_true_forecast() }
   leave_things(edit player.app.game, [none, none, none, :seashell])
   expect player.press("\r\r").contains("Tonight 1 link grows and 0 fade.")
   expect player.press("\r\r\r\r").contains("Tonight 0 links grow and 1 fades.")

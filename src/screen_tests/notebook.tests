@@ -90,7 +90,8 @@ test "h shows advice, and Enter lays it out as an ordinary plan" {
   screen = player.press("h\r")
   expect screen.contains("Your basket: 0 more") and not screen.contains("✓orange")
   expect player.app.game.today() == 0
-  expect Hour.all.map(hour => player.app.keepsake_at(hour)) == [:chalk, :wet_coat, :seashell, none]
+  expect Hour.all.map(hour => player.app.game.plan.keepsake_at(hour))
+    == [:chalk, :wet_coat, :seashell, none]
   expect not player.press("{up}x").contains("✓seashell")
 }
 
