@@ -17,11 +17,6 @@ pub const caption_rows = 5
 
 pub data Caption { title: Text, lines: List<Line> }
 
-pub fn day_title(app: App) -> Text {
-  name = app.shown_day().name()
-  if app.is_looking_back { "Looking back at {name}" } else { name }
-}
-
 const basket_columns = 5
 
 pub fn basket(app: App) -> Caption {

@@ -1,17 +1,18 @@
 // Says what's known of one memory, and spells out the chain that woke it.
 import extra/term_ui as ui
-import ./app { App }
 import ./captions { Caption }
 import ./day { Day, Share }
+import ./game { Game }
 import ./inks { Line, run }
-import ./keepsakes
+import ./keepsakes { Keepsake }
 import ./memories { Memory }
 import ./phrasing { capitalized }
+import ./shown_day { ShownDay }
 import ./stories
 import ./tracing { Step }
 
-pub fn caption(app: App, memory: Memory) -> Caption {
-  shown = app.shown_day()
+// The caption ends with `outcomes`, which are lines from `as_lived` and `as_planned`.
+pub fn caption(shown: ShownDay, basket: [Keepsake], memory: Memory, outcomes: [Line]) -> Caption {
   words = stories.words(memory)
   is_missing = memory.kind == :moment and not shown.told.has(memory)
   title = if is_missing { "{memory.label}, a missing story" } else { words.title }
@@ -21,34 +22,28 @@ pub fn caption(app: App, memory: Memory) -> Caption {
   var lines: List<Line> = [
     [run(words.hint, inks.musing)],
     [run("Links: ", inks.muted), run(links.join(", "))],
-    [run("Cues:  ", inks.muted), run(cues_in_basket(app, memory))],
+    [run("Cues:  ", inks.muted), run(cues_in_basket(basket, memory))],
   ]
-  if app.last_day is some(lived) {
-    when = if app.is_looking_back {
-      "That day"
-    } else if app.replay is none {
-      "Yesterday"
-    } else {
-      "Today"
-    }
-
-    lines.push([run("{when} ")] + outcome(lived, memory, :past))
-  }
-
-  if app.replay is none {
-    lines.push([run("As planned ")] + outcome(app.game.planned_day(), memory, :planned))
-  }
-
+  lines.extend(outcomes)
   Caption { title: "{title}: needs {memory.need}", lines }
 }
 
-fn cues_in_basket(app: App, memory: Memory) -> Text {
-  cues = app.game.basket().filter_map(keepsake => {
+fn cues_in_basket(basket: [Keepsake], memory: Memory) -> Text {
+  cues = basket.filter_map(keepsake => {
     (_, pull) = try keepsakes.stirs(keepsake).first_where(((stirred, _)) => stirred == memory)
     "{keepsake.label} {pull} ({keepsake.sense.name})"
   })
 
   if cues.is_empty() { "nothing in your basket yet" } else { cues.join(", ") }
+}
+
+// Says how the memory fared on a day that she has lived, which `when` names.
+pub fn as_lived(when: Str, lived: Day, memory: Memory) -> Line {
+  [run("{when} ")] + outcome(lived, memory, :past)
+}
+
+pub fn as_planned(game: Game, memory: Memory) -> Line {
+  [run("As planned ")] + outcome(game.planned_day(), memory, :planned)
 }
 
 table Tense | surfaced: Str        | fell_short: Str         | unreached: Str {
@@ -83,10 +78,10 @@ fn source_label(share: Share) -> Str {
 
 // Lists every step from the first cue to a memory that surfaced, under the hour that it happened
 // in.
-pub fn show_chain(lived: Day, memory: Memory) {
+pub fn show_steps(chain: [Step]) {
   ui.column(
     gap: 1,
-    () => for steps in tracing.chain(lived, memory).chunks_by(step => step.hour) {
+    () => for steps in chain.chunks_by(step => step.hour) {
       ui.column(() => {
         ui.label(capitalized(steps[0].hour.name), style: inks.strong)
         for step in steps { show_step(step) }

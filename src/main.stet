@@ -48,11 +48,8 @@ const screen_options = ui.Options { uses_mouse: false, uses_alt: false }
 type State { app: App, file: SaveFile? }
 
 fn State.new(path: Path?) -> State {
-  file = SaveFile.open(path
-    else return State { app: App { game: Game.new(), sheet: :help }, file: none })
-  sheet: app.Sheet? = if file.game.today() == 0 { :help } else { none }
-  last_day = file.game.last_day()
-  State { app: App { game: file.game, last_day, sheet, keeping: :saved }, file }
+  file = SaveFile.open(path else return State { app: App(Game.new(), :no_file), file: none })
+  State { app: App(file.game, :saved), file }
 }
 
 // Play goes on after a failure, with a warning, and the next call tries again.

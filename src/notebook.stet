@@ -2,22 +2,16 @@
 import extra/term_ui as ui
 import extra/tui { Style }
 import ./advice { Advice }
-import ./app { App, Notebook }
+import ./app { App }
+import ./board
 import ./inks { Line, key_line, run }
 import ./outlook { Outlook, Prospect }
 import ./plan { Plan }
 import ./routine { Hour, Place, Weekday }
+import ./screens { Notebook }
 
-pub fn show(edit app: App, notebook: Notebook) {
-  match notebook.leaf {
-    :stories => show_stories(edit app, notebook)
-    :advice(given) => show_advice(edit app, given)
-  }
-
-  if ui.is_pressed(:char('n')) { app.notebook = none }
-}
-
-fn show_stories(edit app: App, notebook: Notebook) {
+pub fn show_stories(edit app: App, notebook: Notebook) {
+  show_top_line(app)
   today = app.game.today()
   ui.column(height: :fill, () => {
     inks.rule("Your notebook: her week")
@@ -26,7 +20,8 @@ fn show_stories(edit app: App, notebook: Notebook) {
     for i, each in notebook.outlooks { show_story(each, today, i == notebook.chosen) }
   })
 
-  is_told = notebook.outlooks[notebook.chosen].prospect is :told(_)
+  chosen = notebook.outlooks[notebook.chosen]
+  is_told = chosen.prospect is :told(_)
   key_line([
     ("↑↓", "story"),
     ("Enter", if is_told { "read its page" } else { "find it in the garden" }),
@@ -36,9 +31,14 @@ fn show_stories(edit app: App, notebook: Notebook) {
 
   if ui.is_pressed(:up) or ui.is_pressed(:left) { app.choose_story(-1) }
   if ui.is_pressed(:down) or ui.is_pressed(:right) { app.choose_story(1) }
-  if ui.is_pressed(:enter) { app.open_story() }
+  if ui.is_pressed(:enter) { app.open_story(chosen) }
   if ui.is_pressed(:char('h')) { app.ask_advice() }
-  if ui.is_pressed(:escape) { app.notebook = none }
+  if ui.is_pressed(:char('n')) or ui.is_pressed(:escape) { app.go_back() }
+}
+
+fn show_top_line(app: App) {
+  shown = app.shown_day()
+  board.top_line(shown.name(), shown, app.keeping)
 }
 
 // Room for "Wednesday" and for "sea wall (sight)", each with a space after it.
@@ -80,7 +80,8 @@ fn in_words(prospect: Prospect, today: Size) -> tui.Run {
   }
 }
 
-fn show_advice(edit app: App, advice: Advice?) {
+pub fn show_advice(edit app: App, advice: Advice?) {
+  show_top_line(app)
   inks.rule("Your notebook: advice for today")
   ui.column(height: :fill, gap: 1, padding: (2, 1), () => if advice is some(given) {
     show_plan(given.plan, app.game.weekday())
@@ -96,7 +97,8 @@ fn show_advice(edit app: App, advice: Advice?) {
   }
 
   key_line(keys)
-  if ui.is_pressed(:escape) { app.close_advice() }
+  if ui.is_pressed(:escape) { app.go_back() }
+  if ui.is_pressed(:char('n')) { app.close_notebook() }
 }
 
 fn show_plan(plan: Plan, weekday: Weekday) {

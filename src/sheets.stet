@@ -1,14 +1,14 @@
-// The pages that cover the board: the help, a traced chain and the memoir.
+// The pages that cover the board: the help, a traced chain, the evening's page and the memoir.
 import extra/term_ui as ui
-import ./app { App, Page, Sheet }
+import ./app { App }
 import ./captions
 import ./game { Game }
 import ./inks { key_line }
 import ./inspection
 import ./keepsakes
-import ./memories { Memory }
 import ./phrasing { listed }
 import ./routine { Weekday }
+import ./screens { Chain, Page }
 
 const paper_columns = 78
 
@@ -19,16 +19,7 @@ const help: List<Text> = [
   "Links that are used together grow overnight. The rest grow faint, but are never lost. Each story that she writes may turn up a new keepsake.",
 ]
 
-pub fn show(edit app: App, sheet: Sheet) {
-  match sheet {
-    :help => show_help(edit app)
-    :chain(memory) => show_chain(edit app, memory)
-    :evening(page) => show_evening(edit app, page)
-    :memoir(open) => show_memoir(edit app, open)
-  }
-}
-
-fn show_help(edit app: App) {
+pub fn show_help(edit app: App) {
   paper("The Smell of Chalk", () => {
     for paragraph in help { ui.text(paragraph) }
     ui.text(
@@ -46,22 +37,17 @@ fn show_help(edit app: App) {
 
   key_line([("Enter", "go to her"), ("q", "quit")])
 
-  if ui.is_pressed(:enter) or ui.is_pressed(:escape) { app.sheet = none }
+  if ui.is_pressed(:enter) or ui.is_pressed(:escape) { app.go_back() }
 }
 
-fn show_chain(edit app: App, memory: Memory) {
-  lived = app.last_day else panic("a chain is opened only after a day")
-  title = "How she came to {memory.label}"
-  paper(
-    if app.is_looking_back { "{captions.day_title(app)}: {title}" } else { title },
-    () => inspection.show_chain(lived, memory),
-  )
+pub fn show_chain(edit app: App, chain: Chain) {
+  paper(chain.title, () => inspection.show_steps(chain.steps))
   key_line([("↑↓", "scroll"), ("Enter", "back")])
 
-  if ui.is_pressed(:enter) or ui.is_pressed(:escape) { app.sheet = none }
+  if ui.is_pressed(:enter) or ui.is_pressed(:escape) { app.go_back() }
 }
 
-fn show_evening(edit app: App, page: Page) {
+pub fn show_evening(edit app: App, page: Page) {
   paper(heading(page.day), () => {
     show_page(page)
     show_finds(app.game, page.day)
@@ -70,10 +56,10 @@ fn show_evening(edit app: App, page: Page) {
   key_line([("↑↓", "scroll"), ("Enter", "next morning"), ("Esc", "back to the garden")])
 
   if ui.is_pressed(:enter) { app.wake_up() }
-  if ui.is_pressed(:escape) { app.sheet = none }
+  if ui.is_pressed(:escape) { app.go_back() }
 }
 
-fn show_memoir(edit app: App, open: Page?) {
+pub fn show_memoir(edit app: App, open: Page?) {
   var keys: List<(Str, Str)> = [("←→", "turn the page"), ("↑↓", "scroll"), ("Enter", "back")]
   if open is some(page) {
     paper(heading(page.day), () => show_page(page))
@@ -87,7 +73,7 @@ fn show_memoir(edit app: App, open: Page?) {
   if ui.is_pressed(:left) { app.turn_page(-1) }
   if ui.is_pressed(:right) { app.turn_page(1) }
   if open is some(page) and ui.is_pressed(:char('g')) { app.look_back(page.day) }
-  if ui.is_pressed(:enter) or ui.is_pressed(:escape) { app.sheet = none }
+  if ui.is_pressed(:enter) or ui.is_pressed(:escape) { app.go_back() }
 }
 
 // A page of paragraphs in the middle of the screen, which scrolls if it's too long.

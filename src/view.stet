@@ -1,6 +1,6 @@
 // What the screen shows, and what each key does.
 import extra/term_ui as ui
-import ./app { App, Keeping }
+import ./app { App }
 import ./board
 import ./captions
 import ./garden_view { Scene, Spark }
@@ -12,6 +12,7 @@ import ./replay { Replay }
 import ./sheets
 import ./shown_day { ShownDay }
 import ./tracing
+import ./walk
 
 const least_columns = 80
 const least_rows = 24
@@ -27,18 +28,17 @@ pub fn show(edit app: App) {
         ui.text(
           "Please make the window at least {least_columns} by {least_rows}, or press q to quit."
         )
-      } else if edit app.earlier is some(earlier) {
-        // Leaving that day's garden ends the look back, so it never comes to a morning.
-        show_day(edit earlier.value, app.keeping)
-        if not earlier.is_walking { app.earlier = none }
       } else {
-        show_day(edit app, app.keeping)
+        show_screen(edit app)
       }
     }),
   )
 
-  if app.sheet is none and ui.is_pressed(:char('m')) { app.open_memoir() }
-  if app.sheet is none and ui.is_pressed(:char('?')) { app.sheet = :help }
+  if app.screens.top.opens_help_and_memoir() {
+    if ui.is_pressed(:char('m')) { app.open_memoir() }
+    if ui.is_pressed(:char('?')) { app.screens.open(:help) }
+  }
+
   if ui.is_pressed(:char('q')) {
     if app.has_unsaved_days() { app.is_confirming_quit = true } else { ui.quit() }
   }
@@ -46,19 +46,19 @@ pub fn show(edit app: App) {
   if app.is_confirming_quit { confirm_quit(edit app) }
 }
 
-// `keeping` is that of the real game, even while looking back.
-fn show_day(edit app: App, keeping: Keeping) {
-  if app.sheet is some(sheet) { return sheets.show(edit app, sheet) }
-
-  board.top_line(captions.day_title(app), app.shown_day(), keeping)
-  if app.is_walking {
-    walking(edit app)
-  } else if app.replay is some(playing) {
-    if playing.is_over() { dusk(edit app, playing) } else { watching(edit app, playing) }
-  } else if app.notebook is some(opened) {
-    notebook.show(edit app, opened)
-  } else {
-    planning(edit app)
+fn show_screen(edit app: App) {
+  match app.screens.top {
+    :planning => planning(edit app)
+    :day(playing) if playing.is_over() => dusk(edit app, playing)
+    :day(playing) => watching(edit app, playing)
+    :garden => walk.show_garden(edit app)
+    :chain(chain) => sheets.show_chain(edit app, chain)
+    :notebook(opened) => notebook.show_stories(edit app, opened)
+    :advice(given) => notebook.show_advice(edit app, given)
+    :evening(page) => sheets.show_evening(edit app, page)
+    :memoir(page) => sheets.show_memoir(edit app, page)
+    :look_back(earlier) => walk.show_look_back(edit app, earlier)
+    :help => sheets.show_help(edit app)
   }
 }
 
@@ -89,6 +89,7 @@ fn confirm_quit(edit app: App) {
 fn planning(edit app: App) {
   stirred = keepsakes.stirs(app.in_hand).map(((memory, _)) => memory)
   shown = app.shown_day()
+  board.top_line(shown.name(), shown, app.keeping)
   board.show(
     shown,
     Scene { links: shown.garden.links, told: shown.told, stirred },
@@ -118,7 +119,7 @@ fn planning(edit app: App) {
   if ui.is_pressed(:char('x')) or ui.is_pressed(:backspace) { app.take_back() }
   if ui.is_pressed(:enter) { app.begin_day() }
   if ui.is_pressed(:char('n')) { app.open_notebook() }
-  if ui.is_pressed(:char('g')) { app.is_walking = true }
+  if ui.is_pressed(:char('g')) { app.screens.open(:garden) }
 }
 
 fn watching(edit app: App, playing: Replay) {
@@ -131,50 +132,27 @@ fn watching(edit app: App, playing: Replay) {
     scene.sparks = step.feeders().map(from => Spark { from, to: step.memory, percent })
   }
 
+  board.top_line(shown.name(), shown, app.keeping)
   board.show(shown, scene, captions.narration(shown, playing))
   key_line([("Enter", "skip to dusk"), ("q", "quit")])
 
-  if edit app.replay is some(running) and ui.every("replay", replay.tick_time) { running.tick() }
-  if ui.is_pressed(:enter) { app.skip_to_dusk() }
+  if edit app.screens.top is :day(running) {
+    if ui.every("replay", replay.tick_time) { running.tick() }
+    if ui.is_pressed(:enter) { running.skip() }
+  }
 }
 
 fn dusk(edit app: App, playing: Replay) {
   shown = app.shown_day()
+  board.top_line(shown.name(), shown, app.keeping)
   board.show(shown, lit_scene(shown, playing), captions.day_summary(app.game, playing))
   key_line([("Enter", "read her page"), ("g", "trace in the garden"), ("q", "quit")])
 
   if ui.is_pressed(:enter) { app.open_evening() }
-  if ui.is_pressed(:char('g')) { app.is_walking = true }
+  if ui.is_pressed(:char('g')) { app.screens.open(:garden) }
 }
 
 fn lit_scene(shown: ShownDay, playing: Replay) -> Scene {
   (links, awake) = (playing.day.garden.links, playing.awake())
   Scene { links, told: shown.told, awake, glowing: links.filter(link => link.is_used_by(awake)) }
-}
-
-fn walking(edit app: App) {
-  shown = app.shown_day()
-  links = shown.garden.links
-  var scene = Scene { links, told: shown.told, selected: app.looking_at }
-  if app.last_day is some(lived) {
-    steps = tracing.chain(lived, app.looking_at)
-    scene.awake = steps.map(step => step.memory)
-    scene.glowing = links.filter(link => link.is_used_by(scene.awake))
-
-    // Looking back skips dusk's own screen, which is where all that surfaced is lit.
-    if app.is_looking_back { scene.awake = lived.recalled() }
-  }
-
-  board.show(shown, scene, inspection.caption(app, app.looking_at))
-  back = if app.is_looking_back { ("g or Esc", "back to the page") } else { ("g", "back") }
-  var keys: List<(Str, Str)> = [("↑↓←→", "walk"), back, ("q", "quit")]
-  if app.can_trace() { keys.insert(1, ("Enter", "trace the whole chain")) }
-  key_line(keys)
-
-  if ui.is_pressed(:up) { app.walk_down(-1) }
-  if ui.is_pressed(:down) { app.walk_down(1) }
-  if ui.is_pressed(:left) { app.walk_across(-1) }
-  if ui.is_pressed(:right) { app.walk_across(1) }
-  if app.can_trace() and ui.is_pressed(:enter) { app.sheet = :chain(app.looking_at) }
-  if ui.is_pressed(:char('g')) or ui.is_pressed(:escape) { app.is_walking = false }
 }

@@ -58,7 +58,7 @@ test "her day names a keepsake in full" {
 
 // Returns the text on the screen once the next line of her day has appeared, or else at dusk.
 fn Player.watch_next_line(edit self) -> Text {
-  edit playing = @app.replay else panic("there's no day to watch")
+  :day(playing) = edit @app.screens.top else panic("there's no day to watch")
   lines = playing.shown().size
   while playing.shown().size == lines and not playing.is_over() { playing.tick() }
   @press("")

@@ -90,25 +90,22 @@ test "no run of keys changes anything while looking back" (stage: u8, choices: K
   before = copy player.app
   keys = [up, down, left, right, "\r", " ", "x", backspace, "g", "m", "n", "?", escape]
   for choice in choices {
-    if player.app.earlier is none { _ = player.press("g") }
+    if player.app.screens.top is :memoir(_) { _ = player.press("g") }
     _ = player.press(keys[choice % keys.size])
     screen = player.wait(replay.tick_time)
-    expect App { ..player.app, earlier: none } == before
-    expect screen.contains(
-      if player.app.earlier is none { " evening, day " } else { "Looking back" }
-    )
+    is_at_page = player.app.screens.top is :memoir(_)
+    expect screen.contains(if is_at_page { " evening, day " } else { "Looking back" })
+
+    var closed = copy player.app
+    while closed.screens.top is :look_back(_) | :chain(_) { closed.go_back() }
+    expect closed == before
   }
 }
 
 // Returns what the garden shows of a memory, and then its chain. It leaves out the first and last
 // rows, whose title and keys differ while looking back.
 fn Player.study(edit self, memory: Memory) -> Text {
-  if edit @app.earlier is some(earlier) {
-    earlier.looking_at = memory
-  } else {
-    @app.looking_at = memory
-  }
-
+  @app.walk_to(memory)
   var screens: List<Text> = [@press("")]
   if screens[0].contains("Enter trace") {
     screens += [@press("\r"), @press(end)]

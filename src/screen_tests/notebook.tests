@@ -45,7 +45,8 @@ test "the notebook waits for the next morning, and then opens a story's page or 
   leave_things(edit player.app.game, [:chalk, :wet_coat, none, :seashell])
   for keys in ["\r", "\r", "g", "g\r"] {
     screen = player.press(keys)
-    expect player.press("n") == screen and player.app.notebook is none
+    before = copy player.app
+    expect player.press("n") == screen and player.app == before
   }
 
   screen = player.press("\rn")
@@ -73,7 +74,7 @@ test "Enter opens the page of the day that a story was told" {
   for story in memories.moments {
     expect player.press("").contains("▸ ✿ {story.label}")
     _ = player.press("\r")
-    expect player.app.sheet is :memoir(some(open))
+    expect player.app.screens.top is :memoir(some(open))
       and player.app.game.memoir.page(open.day).has(story)
     _ = player.press("\r{down}")
   }
@@ -157,7 +158,7 @@ test "no run of keys in the notebook changes the game, but for taking advice" (
   keys = [up, down, left, right, "\r", " ", "x", backspace, "g", "m", "n", "h", "?", escape]
   var screen = ""
   for choice in choices {
-    if player.app.notebook is none { screen = player.press("n") }
+    if player.app.screens.top is :planning { screen = player.press("n") }
     key = keys[choice % keys.size]
     if key == "\r" and screen.contains("Enter lay this out") { expected.replan(given.plan) }
     screen = player.press(key)
