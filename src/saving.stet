@@ -6,7 +6,7 @@ import ./game { Game, SavedGame }
 import ./history
 
 // How long a save waits for another copy of the program to finish its own.
-const longest_wait = 200ms
+const lock_wait = 200ms
 
 // A larger file isn't a saved game. A busy day adds about 24 bytes.
 const max_bytes = 10_000_000
@@ -23,8 +23,8 @@ Problem is Shown {
   }
 }
 
-// `game` is what the file held when this program last read or wrote it. It `is_in_doubt` once a
-// save has failed part-way, since that may still have replaced the file.
+// `game` is what the file held when this program last read or wrote it. After a save has failed
+// part-way, that `is_in_doubt`, so the next save is made even if the game is back as it was.
 pub type SaveFile { path: Path, pub readonly game: Game, is_in_doubt: Bool = false }
 
 // Reads the game, or starts one if there's no file. Creating the file at once tells the player now,
@@ -47,6 +47,9 @@ pub fn SaveFile.open(path: Path) -> SaveFile {
   SaveFile { path, game }
 }
 
+// A save checks what the file holds, and only then writes.
+type Stage = checking | writing
+
 // Saves any change, unless that would erase a day that another copy of the program has saved.
 pub fn SaveFile.keep(edit self, game: Game) {
   claim @game == if succeeds { game } else { old @game }
@@ -58,14 +61,19 @@ pub fn SaveFile.keep(edit self, game: Game) {
 
   if game == @game and not @is_in_doubt { return }
 
-  var was_read = false
-  io.update(@path, max_bytes, wait: longest_wait, contents => {
+  var stage = Stage.checking
+  io.update(@path, max_bytes, wait: lock_wait, contents => {
     encoded = replacement(contents, @game, game)
-    (was_read, @is_in_doubt) = (true, true)
+    stage = :writing
     encoded
-  }) catch io.Error(e) {
-    // Once the file has been read, it's the new save that's too large.
-    if e.reason is :too_large and not was_read { fail Problem.changed_elsewhere }
+  }) catch e {
+    match stage {
+      // The file is untouched. If it's too large to read, it's no longer this game's.
+      :checking => if e is io.Error { reason: :too_large, .. } { fail Problem.changed_elsewhere }
+      // The new save may have replaced the file before the failure.
+      :writing => @is_in_doubt = true
+    }
+
     fail e
   }
 
