@@ -12,6 +12,7 @@ import ./routine { Hour, Weekday }
 import ./screens { LookBack, Notebook, Page, Screens }
 import ./shown_day { ShownDay }
 
+// How the latest try at saving went.
 pub type Keeping = no_file | saved | failed(Text)
 
 // `hour` is where the marker is while planning, and `looking_at` is the place in the garden.
@@ -165,8 +166,6 @@ pub fn App.take_advice(edit self, given: Advice) {
   @was_refused = false
   @close_notebook()
 }
-
-pub fn App.has_unsaved_days(self) -> Bool { @keeping is not :saved and @game.today() > 0 }
 
 pub fn App.begin_day(edit self) {
   lived = @game.live_day()

@@ -7,7 +7,7 @@ import io
 import screen_io { ScreenIo }
 import terminal
 import extra/term_ui as ui
-import ./app { App }
+import ./app { App, Keeping }
 import ./game { Game }
 import ./saving { SaveFile }
 import ./view
@@ -53,20 +53,22 @@ fn State.new(path: Path?) -> State {
 }
 
 // Play goes on after a failure, with a warning, and the next call tries again.
-fn State.save(edit self) {
-  edit file = @file else return
-  @app.keeping = :saved
-  file.keep(@app.game) catch e { @app.keeping = :failed("{e}") }
+fn save_to(edit file: SaveFile?, game: Game) -> Keeping {
+  edit opened = file else return :no_file
+  opened.keep(game) catch e { return :failed("{e}") }
+  :saved
 }
 
-// Saves at intervals, as a day begins, and just before two keys are handled: q, which asks if the
-// latest save failed, and Ctrl-Z, which stops the timer along with the program.
+fn State.save(edit self) { @app.keeping = save_to(edit @file, @app.game) }
+
+// Saves at intervals, as a day begins, and at Ctrl-Z, which stops the timer along with the program.
 fn State.save_when_due(edit self) {
   is_due = ui.every("save", save_interval)
   if ui.has_changed("day", "{@app.game.today()}") or is_due { @save() }
 
+  // The key is passed on, so it still suspends the game.
   ui.intercept_keys(event => {
-    if event is :key(:char('q'), :plain) | :key(:char('z'), :ctrl) { @save() }
+    if event is :key(:char('z'), :ctrl) { @save() }
     false
   })
 }
@@ -75,7 +77,7 @@ fn State.save_when_due(edit self) {
 fn run_on_screen(edit state: State) -> ui.Ending {
   (ending, received) = terminal.full_screen(time_to_stop, screen => with ScreenIo = screen.io() {
     ui.run(edit state, screen_options, (edit draft, edit provider) => with ui.View = edit provider {
-      view.show(edit draft.app)
+      view.show(edit draft.app, save: game => save_to(edit draft.file, game))
       if draft.file is not none { draft.save_when_due() }
     })
   })

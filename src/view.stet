@@ -1,13 +1,15 @@
 // What the screen shows, and what each key does.
 import extra/term_ui as ui
-import ./app { App }
+import ./app { App, Keeping }
 import ./board
 import ./captions
+import ./game { Game }
 import ./garden_view { Scene, Spark }
 import ./inks { key_line }
 import ./inspection
 import ./keepsakes
 import ./notebook
+import ./quitting
 import ./replay { Replay }
 import ./sheets
 import ./shown_day { ShownDay }
@@ -18,7 +20,8 @@ const least_columns = 80
 const least_rows = 24
 
 // This runs again after every key or timer, so the state changes only inside a handler.
-pub fn show(edit app: App) {
+// `save` tries to save the game at once, and says how that went.
+pub fn show(edit app: App, save: fn(Game) -> Keeping) {
   ui.column(
     height: :fill,
     padding: (1, 0),
@@ -39,11 +42,7 @@ pub fn show(edit app: App) {
     if ui.is_pressed(:char('?')) { app.screens.open(:help) }
   }
 
-  if ui.is_pressed(:char('q')) {
-    if app.has_unsaved_days() { app.is_confirming_quit = true } else { ui.quit() }
-  }
-
-  if app.is_confirming_quit { confirm_quit(edit app) }
+  quitting.handle_q(edit app, save)
 }
 
 fn show_screen(edit app: App) {
@@ -60,30 +59,6 @@ fn show_screen(edit app: App) {
     :look_back(earlier) => walk.show_look_back(edit app, earlier)
     :help => sheets.show_help(edit app)
   }
-}
-
-fn confirm_quit(edit app: App) {
-  ui.dialog("quit", "Leave her?", gap: 1, () => {
-    match app.keeping {
-      :no_file => {
-        ui.text("This game isn't saved, so it ends here.")
-        ui.text("To keep the next one, start it with a file's name.")
-      }
-      :failed(reason) => {
-        ui.text("The latest changes aren't saved, so they'll be lost.")
-        ui.text(reason, style: inks.warning)
-      }
-      // A save has worked since the question was asked.
-      :saved => ui.text("Everything is saved now.")
-    }
-
-    if ui.is_pressed(:char('y'), help: "leave") { ui.quit() }
-    if ui.is_pressed(:char('n'), help: "stay") or ui.is_pressed(:escape) {
-      app.is_confirming_quit = false
-    }
-
-    ui.key_help()
-  })
 }
 
 fn planning(edit app: App) {

@@ -1,5 +1,6 @@
 // When q asks before leaving, on disks that work and disks that fail.
 import bytes
+import sim
 import server/scenarios { DiskFault, read_file_bytes, set_disk_fault, start_command }
 import /src/game { Game }
 import /src/main
@@ -144,5 +145,21 @@ test "q asks just when leaving would lose something" (earlier: Bursts, last: Bur
     } else {
       expect exit_code is none and screen(player).contains("The latest changes aren't saved")
     }
+  })
+}
+
+test "a second q tries the save again at once, and leaves the question open" with scenarios {
+  run_as_written()
+  sim.set_max_delay(0ms)  // It has to be over before the next save is due.
+  scenarios.run(main.main, autostart: false, () => {
+    player = open_second_morning(is_writable: false)
+    player.type_text(" q")
+    scenarios.wait(50ms)
+    expect screen(player).contains("The latest changes aren't saved")
+
+    set_writable(true)
+    player.type_text("q")
+    scenarios.wait(50ms)
+    expect screen(player).contains("Everything is saved now.") and player.exit_code() is none
   })
 }

@@ -19,8 +19,12 @@ pub fn Player.press(edit self, keys: Str) -> Text {
   @render().text()
 }
 
+// There's no file, so a save goes just as the test has set `app.keeping`.
 pub fn Player.render(edit self) -> tui.Frame {
-  @session.render((edit provider) => with ui.View = edit provider { view.show(edit @app) })
+  keeping = copy @app.keeping
+  @session.render((edit provider) => with ui.View = edit provider {
+    view.show(edit @app, save: _ => keeping)
+  })
 }
 
 // Returns the text on the screen after this long.
