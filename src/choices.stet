@@ -5,6 +5,7 @@ import ./keepsakes { Keepsake }
 import ./memoir { Memoir }
 import ./memories { Memory }
 import ./plan { Plan, total_pull }
+import ./plan_listing
 import ./routine { Hour, Weekday }
 import ./trial { more_does_no_worse, wakes }
 
@@ -26,7 +27,7 @@ pub fn Choices.new(memoir: Memoir) -> Choices {
   claim result.memoir == memoir
 
   basket = Keepsake.all.filter(keepsake => memoir.has_turned_up(keepsake))
-  Choices { memoir, plans: Plan.all_from(basket) }
+  Choices { memoir, plans: plan_listing.all_from(basket) }
 }
 
 pub fn Choices.can_bring(self, story: Memory, garden: Garden, day: Size) -> Bool {

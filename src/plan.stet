@@ -75,73 +75,8 @@ pub spec fn Plan.includes(self, other: Plan) -> Bool {
   every placing in other.placings { @placings.has(placing) }
 }
 
-pub spec fn Plan.is_from(self, basket: [Keepsake]) -> Bool {
-  every placing in @placings { basket.has(placing.keepsake) }
-}
-
-// This is what `whole` leaves in the first `hours` of the day.
-spec fn Plan.is_start_of(self, whole: Plan, hours: Int) -> Bool {
-  every placing: Placing {
-    @placings.has(placing) == (whole.placings.has(placing) and Int(placing.hour) < hours)
-  }
-}
-
-// Returns every way to leave things from this basket, each once.
-pub fn Plan.all_from(basket: [Keepsake]) -> List<Plan> {
-  claim every plan in result { plan.is_from(basket) }
-  claim every wanted: Plan {
-    if wanted.is_from(basket) {
-      any plan in result { plan.includes(wanted) }
-    }
-  }
-
-  var plans: List<Plan> = [Plan.new()]
-  for done, hour in Hour.all {
-    invariant every wanted: Plan {
-      if wanted.is_from(basket) {
-        any plan in plans { plan.is_start_of(wanted, done) }
-      }
-    }
-
-    plans = with_one_more_hour(plans, basket, hour)
-  }
-
-  plans
-}
-
-// Returns these plans, and each of them with each thing that could be added in that hour.
-fn with_one_more_hour(plans: [Plan], basket: [Keepsake], hour: Hour) -> List<Plan> {
-  claim every plan: Plan {
-    result.has(plan)
-      == (plans.has(plan) or any earlier in plans {
-        any keepsake in basket { earlier.extended(hour, keepsake) == plan }
-      })
-  }
-
-  claim every wanted: Plan {
-    every earlier in plans {
-      if wanted.is_from(basket) and earlier.is_start_of(wanted, Int(hour)) {
-        any plan in result { plan.is_start_of(wanted, Int(hour) + 1) }
-      }
-    }
-  } by {
-    a_start_goes_on(earlier, wanted, hour)
-  }
-
-  plans + plans.flat_map(plan => basket.filter_map(keepsake => plan.extended(hour, keepsake)))
-}
-
-proof fn a_start_goes_on(start: Plan, whole: Plan, hour: Hour) {
-  require start.is_start_of(whole, Int(hour))
-  claim if whole.keepsake_at(hour) is some(keepsake) {
-    start.extended(hour, keepsake) is some(longer) and longer.is_start_of(whole, Int(hour) + 1)
-  } else {
-    start.is_start_of(whole, Int(hour) + 1)
-  }
-}
-
 // Returns this plan with one more thing out, or none if there's no room or it would displace one.
-fn Plan.extended(self, hour: Hour, keepsake: Keepsake) -> Plan? {
+pub fn Plan.extended(self, hour: Hour, keepsake: Keepsake) -> Plan? {
   if @placings.size == keepsakes_a_day { return none }
   if @placings.any(other => other.hour == hour or other.keepsake == keepsake) { return none }
   Plan { placings: @placings + [Placing { hour, keepsake }] }

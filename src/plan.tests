@@ -27,12 +27,3 @@ test "the cues are the keepsakes and the places' own features" {
     Cue { hour: :dusk, noticed: :feature(:fireside), memory: :arthur, pull: 10 },
   ]
 }
-
-test "every way to leave up to three things is listed once" {
-  expect Plan.all_from([]) == [Plan.new()]
-
-  // None, one of 14 in one of 4 places, two in 6 pairs of places, or three in 4 threes.
-  plans = Plan.all_from(Keepsake.all)
-  expect plans.size == 1 + 4 * 14 + 6 * 14 * 13 + 4 * 14 * 13 * 12
-  expect Set.of(plans.map(plan => plan.by_hour())).size == plans.size
-}
