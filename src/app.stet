@@ -5,6 +5,7 @@ import ./day { Day }
 import ./game { Game }
 import ./keepsakes { Keepsake }
 import ./memories { Memory }
+import ./noticing { cues_of }
 import ./outlook { Outlook }
 import ./pages
 import ./replay { Replay }
@@ -110,7 +111,7 @@ pub fn App.look_back(edit self, day: Size) {
   // What's traced there is what that morning's garden and plan gave, and no later day is in it.
   spec morning = (old @game).morning_of(day)
   claim @screens.top is :look_back(opened)
-    and opened.replay.day == Day.live(morning.garden, morning.plan.cues(Weekday.of_day(day)))
+    and opened.replay.day == Day.live(morning.garden, cues_of(morning.plan, Weekday.of_day(day)))
     and opened.game.past == @game.past[..day + 1]
 
   var then = @game.morning_of(day)

@@ -5,6 +5,7 @@ import ./game { Game }
 import ./garden { Garden }
 import ./inks { Line, run }
 import ./memories { Memory }
+import ./noticing { pulls_in }
 import ./phrasing { capitalized, listed }
 import ./plan
 import ./replay { Beat, Replay }
@@ -31,7 +32,7 @@ pub fn basket(app: App) -> Caption {
   }
 
   place = app.game.weekday().place(app.hour)
-  pulls = plan.pulls_in(place, app.in_hand).map(((memory, pull)) => "{memory.label} {pull}")
+  pulls = pulls_in(place, app.in_hand).map(((memory, pull)) => "{memory.label} {pull}")
   lines.push([run("Here it stirs "), run(listed(pulls), inks.stirred), run(".")])
   lines.push(advice(app, place))
 

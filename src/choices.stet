@@ -4,7 +4,8 @@ import ./garden { Garden, Link }
 import ./keepsakes { Keepsake }
 import ./memoir { Memoir }
 import ./memories { Memory }
-import ./plan { Plan, total_pull }
+import ./noticing { cues_of, pull_on, total_pull }
+import ./plan { Plan }
 import ./plan_listing
 import ./routine { Hour, Weekday }
 import ./trial { more_does_no_worse, wakes }
@@ -50,7 +51,7 @@ pub fn Choices.can_bring(self, story: Memory, garden: Garden, day: Size) -> Bool
     // Most plans would fall short even if all its neighbours were awake, so they needn't be tried.
     proof needs_a_chance(story, garden, day, plan)
     has_chance = Hour.all.any(
-      hour => plan.pull_on(story, Weekday.of_day(day), hour) + from_links >= story.need
+      hour => pull_on(story, plan, Weekday.of_day(day), hour) + from_links >= story.need
     )
     if has_chance and trial.of_plan(garden, day, plan).has(story) { return true }
   }
@@ -66,11 +67,11 @@ fn most_from(links: [Link], memory: Memory) -> Int {
 proof fn needs_a_chance(story: Memory, garden: Garden, day: Size, plan: Plan) {
   claim if wakes(garden, day, plan, story) {
     any hour: Hour {
-      plan.pull_on(story, Weekday.of_day(day), hour) + most_from(garden.links, story) >= story.need
+      pull_on(story, plan, Weekday.of_day(day), hour) + most_from(garden.links, story) >= story.need
     }
   }
 
-  (cues, recalls) = (plan.cues(Weekday.of_day(day)), trial.of_plan(garden, day, plan).recalls)
+  (cues, recalls) = (cues_of(plan, Weekday.of_day(day)), trial.of_plan(garden, day, plan).recalls)
   if recalls.find_where(recall => recall.memory == story) is some(at) {
     hour = recalls[at].hour
     prove strength(garden.links, cues, recalls[..at], story, hour)

@@ -7,6 +7,7 @@ import ./head_start { is_as_strong, is_no_worse }
 import ./history { Mind }
 import ./memoir { Memoir }
 import ./memories { Memory }
+import ./noticing { cues_of }
 import ./outlook { could_come_on, rested }
 import ./plan { Plan }
 import ./reachability { Solution, solution }
@@ -185,7 +186,7 @@ proof fn an_unripe_day_keeps_the_lead(
 
   if worse.after_day(worse_day, plan) is some(behind) {
     prove Weekday.of_day(day) == Weekday.of_day(worse_day)
-    trial.matches_the_day(worse.garden, plan.cues(Weekday.of_day(day)))
+    trial.matches_the_day(worse.garden, cues_of(plan, Weekday.of_day(day)))
     more_does_no_worse(garden, plan, worse.garden, plan, day)
 
     prove is_as_strong(garden_after(worse.garden, day, plan).links, behind.garden.links)

@@ -2,7 +2,7 @@
 // surfaced stays awake until she sleeps.
 import ./garden { Garden, Link }
 import ./memories { Memory }
-import ./plan { Cue, Noticed }
+import ./noticing { Cue, Noticed }
 import ./routine { Hour }
 
 pub data Recall { memory: Memory, hour: Hour }

@@ -1,4 +1,5 @@
 import ./keepsakes { Keepsake }
+import ./noticing { cues_of }
 import ./plan { Placing, Plan }
 import ./playing { garden_grown_by }
 import ./routine { Weekday }
@@ -6,7 +7,7 @@ import ./routine { Weekday }
 fn day_with(placings: [Placing], weekday: Weekday = :monday, garden: Garden = Garden.new()) -> Day {
   var chosen = Plan.new()
   for placing in placings { _ = chosen.leave(placing.hour, placing.keepsake) }
-  Day.live(garden, chosen.cues(weekday))
+  Day.live(garden, cues_of(chosen, weekday))
 }
 
 fn at(hour: Hour, keepsake: Keepsake) -> Placing { Placing { hour, keepsake } }

@@ -5,7 +5,8 @@ import ./garden { Garden, overnight }
 import ./history { Mind }
 import ./keepsakes { Keepsake }
 import ./memoir { Entry, Memoir }
-import ./plan { Cue, Plan }
+import ./noticing { Cue, cues_of, gives }
+import ./plan { Plan }
 import ./routine { Hour, Weekday }
 
 // `past` has the plan of each day that she has lived, and `plan` is today's.
@@ -106,17 +107,17 @@ pub fn Game.last_day(self) -> Day? {
   claim never panics
 
   morning = @morning_of(try Size.of(@past.size - 1))
-  Day.live(morning.garden, morning.plan.cues(morning.weekday()))
+  Day.live(morning.garden, cues_of(morning.plan, morning.weekday()))
 }
 
 // Works out how today would go if it began now.
-pub fn Game.planned_day(self) -> Day { Day.live(@garden, @plan.cues(@weekday())) }
+pub fn Game.planned_day(self) -> Day { Day.live(@garden, cues_of(@plan, @weekday())) }
 
 // She lives the day that was planned, writes her page and sleeps. Returns what she recalled.
 pub fn Game.live_day(edit self) -> Day {
   claim terminates
   claim never panics
-  claim result == Day.live(old @garden, (old @plan).cues((old self).weekday()))
+  claim result == Day.live(old @garden, cues_of(old @plan, (old self).weekday()))
   claim @past == old @past + [old @plan] and @plan.placings.is_empty()
   claim (old self).mind().after_day(old @past.size, old @plan) == @mind()
 
@@ -132,7 +133,7 @@ pub fn Game.live_day(edit self) -> Day {
 
   // She notices just what was left out, and the places of that day of the week.
   claim every cue: Cue {
-    result.cues.has(cue) == (old @plan).gives(Weekday.all[old @past.size % 7], cue)
+    result.cues.has(cue) == gives(old @plan, Weekday.all[old @past.size % 7], cue)
   }
 
   // Tonight's page has just the moments that surfaced today and that she hasn't told before.

@@ -3,7 +3,8 @@ import ./day { Day, Recall, by_end_of, is_awake, is_settled, strength }
 import ./garden { Garden, Link }
 import ./history { Mind }
 import ./memories { Memory }
-import ./plan { Cue, Plan, total_pull }
+import ./noticing { Cue, cues_of, total_pull }
+import ./plan { Plan }
 import ./routine { Hour, Weekday }
 
 // They're the same links, and none of `strong` is fainter.
@@ -33,7 +34,7 @@ pub proof fn a_day_keeps_the_lead(
     is_no_worse(ahead, behind)
   }
 
-  if plan.cues(Weekday.of_day(worse_day)) returns cues {
+  if cues_of(plan, Weekday.of_day(worse_day)) returns cues {
     stronger_links_wake_no_fewer(better.garden, worse.garden, cues)
     if Day.live(better.garden, cues) returns more and Day.live(worse.garden, cues) returns fewer {
       prove every memory: Memory {

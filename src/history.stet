@@ -3,6 +3,7 @@ import ./day { Day, Recall, is_awake }
 import ./garden { Garden, overnight }
 import ./memoir { Memoir }
 import ./memories { Memory }
+import ./noticing { cues_of }
 import ./plan { Plan }
 import ./routine { Weekday }
 
@@ -34,11 +35,11 @@ pub fn Mind.after_day(self, day: Size, plan: Plan) -> Mind? {
   }
 
   claim if result is some(next) {
-    next.follows(self, Day.live(@garden, plan.cues(Weekday.of_day(day))).recalls)
+    next.follows(self, Day.live(@garden, cues_of(plan, Weekday.of_day(day))).recalls)
   }
 
   if not @memoir.allows(plan) { return none }
-  recalled = Day.live(@garden, plan.cues(Weekday.of_day(day))).recalled()
+  recalled = Day.live(@garden, cues_of(plan, Weekday.of_day(day))).recalled()
   var next = copy self
   next.memoir.write(day, recalled)
   next.garden.sleep(recalled)

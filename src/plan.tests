@@ -10,20 +10,3 @@ test "a fourth keepsake is refused, but the three can be moved or swapped" {
   plan.take_back(:dusk)
   expect plan.by_hour() == [none, :pipe, :chalk, none]
 }
-
-test "a keepsake gives half as much in a place that doesn't suit it" {
-  expect pulls_in(:kitchen, :orange) == [(:ivy, 20), (:oranges, 50)]
-  expect pulls_in(:porch, :orange) == [(:ivy, 10), (:oranges, 25)]
-}
-
-test "the cues are the keepsakes and the places' own features" {
-  var plan = Plan.new()
-  _ = plan.leave(:noon, :pipe)
-  expect plan.cues(:monday) == [
-    Cue { hour: :morning, noticed: :feature(:kitchen), memory: :boiler, pull: 10 },
-    Cue { hour: :noon, noticed: :keepsake(:pipe), memory: :father, pull: 30 },
-    Cue { hour: :noon, noticed: :feature(:porch), memory: :cloakroom, pull: 10 },
-    Cue { hour: :afternoon, noticed: :feature(:window), memory: :yard, pull: 20 },
-    Cue { hour: :dusk, noticed: :feature(:fireside), memory: :arthur, pull: 10 },
-  ]
-}

@@ -2,7 +2,7 @@
 import ./day { Day }
 import ./garden
 import ./memories { Memory }
-import ./plan
+import ./noticing { Cue }
 import ./routine { Hour }
 
 pub const tick_time = 80ms
@@ -64,7 +64,7 @@ pub fn Replay.awake(self) -> List<Memory> {
   })
 }
 
-test "memories light up one at a time, in the order that they surfaced" (cues: List<plan.Cue>) {
+test "memories light up one at a time, in the order that they surfaced" (cues: List<Cue>) {
   var replay = Replay(Day.live(garden.Garden.new(), cues)), lit = 0
   recalled = replay.day.recalled()
   while not replay.is_over() {

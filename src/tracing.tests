@@ -1,12 +1,13 @@
 import ./garden { Garden }
-import ./plan { Cue, Plan }
+import ./noticing { Cue, cues_of }
+import ./plan { Plan }
 import ./playing { garden_grown_by }
 
 fn first_monday() -> Day {
   var chosen = Plan.new()
   _ = chosen.leave(:morning, :chalk)
   _ = chosen.leave(:noon, :wet_coat)
-  Day.live(Garden.new(), chosen.cues(:monday))
+  Day.live(Garden.new(), cues_of(chosen, :monday))
 }
 
 test "a chain has only the memories that helped" {

@@ -5,7 +5,8 @@ import ./game { Game }
 import ./garden { Garden, Link, overnight }
 import ./head_start { Record, gives_no_less, is_as_strong, is_earned, keeps_up, record_of }
 import ./memories { Memory }
-import ./plan { Cue, Plan }
+import ./noticing { Cue, cues_of }
+import ./plan { Plan }
 import ./routine { Hour, Weekday }
 
 const memory_count = Memory.all.size
@@ -157,7 +158,7 @@ fn Awake.strengths(self, links: [Link], cues: [Cue], hour: Hour) -> [Int; memory
 }
 
 pub fn of_plan(garden: Garden, day: Size, plan: Plan) -> Awake {
-  Awake.by_nightfall(garden, plan.cues(Weekday.of_day(day)))
+  Awake.by_nightfall(garden, cues_of(plan, Weekday.of_day(day)))
 }
 
 pub spec fn wakes(garden: Garden, day: Size, plan: Plan, memory: Memory) -> Bool {
@@ -172,7 +173,7 @@ pub proof fn wakes_as_planned(game: Game) {
     }
   }
 
-  matches_the_day(game.garden, game.plan.cues(game.weekday()))
+  matches_the_day(game.garden, cues_of(game.plan, game.weekday()))
 }
 
 // Returns the garden on the morning after a day with this plan.
@@ -203,13 +204,13 @@ pub proof fn more_does_no_worse(strong: Garden, more: Plan, weak: Garden, fewer:
   weekday = Weekday.of_day(day)
   better = Record {
     links: strong.links,
-    cues: more.cues(weekday),
+    cues: cues_of(more, weekday),
     recalls: of_plan(strong, day, more).recalls,
   }
 
   worse = Record {
     links: weak.links,
-    cues: fewer.cues(weekday),
+    cues: cues_of(fewer, weekday),
     recalls: of_plan(weak, day, fewer).recalls,
   }
 
