@@ -6,8 +6,7 @@
 import ./choices { Choices }
 import ./course { Course, is_ripe }
 import ./game { Game }
-import ./garden { Garden }
-import ./head_start { is_as_strong }
+import ./garden { Garden, is_as_strong }
 import ./memories { Memory }
 import ./outlook { could_come_on }
 import ./plan { Plan }

@@ -2,8 +2,8 @@
 // the two courses soon comes to a day on which a story could come, and that a head start is kept.
 import ./choices { could_come }
 import ./game { Game }
-import ./garden { Garden }
-import ./head_start { is_as_strong, is_no_worse }
+import ./garden { Garden, is_as_strong }
+import ./head_start { is_no_worse }
 import ./history { Mind }
 import ./memoir { Memoir }
 import ./memories { Memory }

@@ -119,3 +119,10 @@ pub fn Garden.sleep(edit self, recalled: [Memory]) {
     Link { ..each, strength: (each.strength + change).clamp(faintest, strongest) }
   })
 }
+
+// They're the same links, and none of `strong` is fainter.
+pub spec fn is_as_strong(strong: [Link], weak: [Link]) -> Bool {
+  strong.size == weak.size and every i, link in weak {
+    strong[i].a == link.a and strong[i].b == link.b and strong[i].strength >= link.strength
+  }
+}

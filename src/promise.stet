@@ -2,7 +2,7 @@
 import ./advice { Advice, harvest, this_morning }
 import ./course { Course, tell_the_same }
 import ./game { Game }
-import ./head_start { is_as_strong }
+import ./garden { is_as_strong }
 import ./memoir { Memoir }
 import ./memories { Memory }
 import ./trial { garden_after, wakes }

@@ -2,8 +2,8 @@
 // tens of thousands of days, for which `Day.live` is too slow.
 import ./day { Day, Recall, by_end_of, is_awake, is_settled, strength }
 import ./game { Game }
-import ./garden { Garden, Link, overnight }
-import ./head_start { Record, gives_no_less, is_as_strong, is_earned, keeps_up, record_of }
+import ./garden { Garden, Link, is_as_strong, overnight }
+import ./keeping_up { Record, gives_no_less, is_earned, keeps_up, record_of }
 import ./memories { Memory }
 import ./noticing { Cue, cues_of }
 import ./plan { Plan }
