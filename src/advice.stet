@@ -12,7 +12,8 @@ import ./outlook { could_come_on }
 import ./plan { Plan }
 import ./trial { Awake, garden_after, more_does_no_worse, wakes }
 
-const longest_wait = 20
+// A promise is never further off than this.
+const most_days_ahead = 20
 
 pub data Advice { plan: Plan, promised_day: Size }
 
@@ -122,7 +123,7 @@ fn soonest_story(game: Game, choices: Choices) -> (Size, Course) {
   claim result.1.ripens_on(result.0, game) and is_soonest(result.0, game)
 
   var gardens = [game.garden, game.garden]
-  for day in game.today()..game.today() + longest_wait {
+  for day in game.today()..game.today() + most_days_ahead {
     for i, each in Course.all {
       invariant every other: Course {
         if Int(other) < i {
@@ -147,8 +148,12 @@ fn can_bring_any(choices: Choices, garden: Garden, day: Size) -> Bool {
   choices.memoir.missing().any(story => choices.can_bring(story, garden, day))
 }
 
-// Prefers the plan that brings the most stories, then one that uses all the links that the lesson
-// would, and then the one that uses the most links.
+// Plans are compared by these, in this order.
+data Merit { new_stories: Size, uses_lesson_links: Bool, links_used: Size }
+
+Merit is Ordered
+
+// Returns the plan with the greatest merit.
 fn best_plan(game: Game, choices: Choices, lesson: Plan) -> Plan {
   proved require choices.memoir == game.memoir and game.memoir.allows(lesson)
   claim game.memoir.allows(result)
@@ -165,7 +170,8 @@ fn best_plan(game: Game, choices: Choices, lesson: Plan) -> Plan {
 
   // Each allowed plan, the lesson among them, is matched by one of the choices.
   prove every i, plan in choices.plans {
-    merits[i].0 == harvest(plan, game) and merits[i].1 == uses_links_of(taught, plan, game)
+    merits[i].new_stories == harvest(plan, game)
+      and merits[i].uses_lesson_links == uses_links_of(taught, plan, game)
   }
 
   prove every plan in choices.plans { harvest(plan, game) <= harvest(choices.plans[best], game) }
@@ -183,7 +189,7 @@ fn best_plan(game: Game, choices: Choices, lesson: Plan) -> Plan {
     more_does_no_worse(game.garden, plan, game.garden, lesson, game.today())
   }
 
-  prove merits[best].0 > 0 or merits[best].1
+  prove merits[best].new_stories > 0 or merits[best].uses_lesson_links
   choices.plans[best]
 }
 
@@ -193,15 +199,15 @@ spec fn uses_links_of(taught: Awake, plan: Plan, game: Game) -> Bool {
   }
 }
 
-// Returns the three things that `best_plan` compares, in its order.
-fn merit(plan: Plan, game: Game, missing: [Memory], taught: Awake) -> (Size, Bool, Size) {
+fn merit(plan: Plan, game: Game, missing: [Memory], taught: Awake) -> Merit {
   proved require missing == game.memoir.missing()
-  claim result.0 == harvest(plan, game) and result.1 == uses_links_of(taught, plan, game)
+  claim result.new_stories == harvest(plan, game)
+  claim result.uses_lesson_links == uses_links_of(taught, plan, game)
 
   awake = trial.of_plan(game.garden, game.today(), plan)
-  (
-    missing.count(story => awake.has(story)),
-    game.garden.links.all(link => awake.uses(link) or not taught.uses(link)),
-    game.garden.links.count(link => awake.uses(link)),
-  )
+  Merit {
+    new_stories: missing.count(story => awake.has(story)),
+    uses_lesson_links: game.garden.links.all(link => awake.uses(link) or not taught.uses(link)),
+    links_used: game.garden.links.count(link => awake.uses(link)),
+  }
 }

@@ -34,13 +34,14 @@ pub fn basket(app: App) -> Caption {
   place = app.game.weekday().place(app.hour)
   pulls = pulls_in(place, app.in_hand).map(((memory, pull)) => "{memory.label} {pull}")
   lines.push([run("Here it stirs "), run(listed(pulls), inks.stirred), run(".")])
-  lines.push(advice(app, place))
+  lines.push(fit_or_refusal(app, place))
 
   left = plan.keepsakes_a_day - app.game.plan.placings.size
   Caption { title: "Your basket: {left} more to leave today", lines }
 }
 
-fn advice(app: App, place: Place) -> Line {
+// Says how well the place suits the thing in hand, unless leaving it was just refused.
+fn fit_or_refusal(app: App, place: Place) -> Line {
   if app.was_refused {
     return [run("Three a day, or she'll suspect. Take one back first, with x.", inks.warning)]
   }

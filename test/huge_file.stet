@@ -9,7 +9,7 @@ import /src/game { Game }
 const size = 2 << 30
 
 // It takes a few milliseconds.
-const longest_wait = 500ms
+const time_limit = 500ms
 
 fn main() {
   program = settings.program("PROGRAM") else panic("PROGRAM isn't set")
@@ -22,7 +22,7 @@ fn main() {
     ran = exec.run("{program} huge")
     wait = Clock.monotonic() - began
 
-    if wait > longest_wait { panic("it took {wait}") }
+    if wait > time_limit { panic("it took {wait}") }
     if ran.code() != 1 or not ran.unchecked_output.is_empty() { panic("it wasn't refused") }
     if ran.error != "chalk: can't open the game: that file isn't a saved game\n" {
       panic("it said {ran.error.utf8_lossy()}")

@@ -7,7 +7,7 @@ import /src/game { Game }
 import ./running { Running }
 
 // The slowest takes under 100 ms.
-const longest_wait = 500ms
+const time_limit = 500ms
 
 fn main() {
   var game = Game.new()
@@ -27,8 +27,8 @@ fn main() {
     io.save("ada.save", bytes.encode(game))
     var program = Running(is_saved: true)
     program.press("", "day {game.today() + 1}")
-    program.press_within(longest_wait, "n", "out of reach for now")
-    program.press_within(longest_wait, "h", "A new story by")
+    program.press_within(time_limit, "n", "out of reach for now")
+    program.press_within(time_limit, "h", "A new story by")
     program.quit("q")
     _ = game.live_day()
   }
