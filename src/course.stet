@@ -8,9 +8,9 @@ import ./history { Mind }
 import ./memoir { Memoir }
 import ./memories { Memory }
 import ./noticing { cues_of }
-import ./outlook { could_come_on, rested }
+import ./outlook { rested }
 import ./plan { Plan }
-import ./reachability { Solution, solution }
+import ./reachability { solution }
 import ./routine { Weekday }
 import ./trial { garden_after, more_does_no_worse, wakes }
 

@@ -1,7 +1,6 @@
 // The pages that cover the board: the help, a traced chain, the evening's page and the memoir.
 import extra/term_ui as ui
 import ./app { App }
-import ./captions
 import ./game { Game }
 import ./inks { key_line }
 import ./inspection

@@ -6,7 +6,6 @@ import ./captions
 import ./game { Game }
 import ./garden_view { Scene, Spark }
 import ./inks { key_line }
-import ./inspection
 import ./keepsakes
 import ./notebook
 import ./quitting

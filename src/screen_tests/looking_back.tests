@@ -1,6 +1,5 @@
 // Looking back at an earlier day, from its page of the memoir.
 import extra/tui { Style }
-import /src/app { App }
 import /src/console { backspace, down, end, escape, left, right, unwrapped, up }
 import /src/inks
 import /src/memories { Memory }
