@@ -20,7 +20,9 @@
 11. The notebook never changes my game or its file, except that taking advice changes today's plan.
 12. The line about what was on her mind is about a memory that really surfaced on that page's day.
     It's the name or room with the greatest sum as it surfaced, and of equals the first, however
-    often that one has come up before. It's never about a story, and never counts as one.
+    often that one has come up before. It's never about a story, and never counts as one. It ends
+    a page that has no new story, and reads "My mind kept going back to", the memory's full name and
+    its thought, where a room's "The" becomes "the".
 13. A page reads the same whenever I turn to it: that evening, weeks later or after a restart.
 14. Once a day has been played, q never loses a change without asking first. It tries to save, and
     if that fails or there's no file, it asks and says why. A file that's deleted or replaced after
@@ -43,9 +45,8 @@
 ### The memoir
 - A moment is written on the first evening after it surfaces. So that she still writes every evening,
   each page has a line or two about the day itself, which tell no moment.
-- An evening with no new story ends with "My mind kept going back to", the memory's full name and
-  its thought, where a room's "The" becomes "the". If no name or room surfaced, it ends with a stock
-  line. Once the book is done, "The book is done…" comes first, and there's no stock line.
+- If she has no new story and no name or room surfaced, the page ends with a stock line. After the
+  last story there's no stock line, and every page says "The book is done…" after its opening.
 - A day's page is in the memoir from dusk, and only a day that has a page can be looked back at.
 - Looking back shows that day's dusk: its name, the things left, the classroom, the stories told and
   the keepsakes found by then, and the links before that night. All that surfaced is lit, and the

@@ -50,13 +50,15 @@ command carries on from it.
 | g | Walk the garden, for hints and numbers. In the morning, "As planned" says what your plan would do. Enter traces the chain that woke a memory. |
 | n | Open the notebook, while you're planning. It shows her week, and when each story could come. Enter opens a story's page or its place in the garden. |
 | h | Ask for advice, in the notebook. It promises a day for the next story, and Enter lays it out in place of your plan. |
-| m | Read the memoir, and turn its pages with ← and →. On any page, g looks back at that day's garden, where you can walk and trace but change nothing. |
+| m | Read the memoir, and turn its pages with ← and →. On any page, g looks back at that day's garden, where you can walk and trace but change nothing, and g returns to the page. |
 | Esc | Go back one screen. |
 | ?, q | Read the help, or quit. |
 
 ## How she remembers
-- You may leave three things a day. Each place suits one sense, and a thing stirs half as much
-  anywhere else. Each place also stirs one memory by itself.
+- You may leave three things a day, one to a place. Leaving a thing moves it from wherever it was,
+  and replaces whatever was there.
+- Each place suits one sense, and a thing stirs half as much anywhere else. Each place also stirs
+  one memory by itself.
 - A memory surfaces when that hour's cues, plus its links to memories that are awake, reach what it
   needs. It stays awake until night, so the order of the day matters.
 - A link whose two ends both surfaced gains 10 overnight, up to 50. Any other loses 2, down to 10.
@@ -89,8 +91,8 @@ disk.
 - **Finishing.** From any game, every story can be reached within twenty more days.
 - **The notebook.** What it says of each story is true, and the day that "As planned" works out is
   the one that she then lives.
-- **Advice.** No plan brings more stories today than the advised one. If you take the advice every
-  morning, a new story comes by the promised day, which is at most twenty days off.
+- **Advice.** There's advice until the book is done, and no plan brings more stories today. If you
+  take it every morning, a new story comes by the promised day, which is at most twenty days off.
 - **Saving.** The check before a save never passes a file with a day or a story that would be lost,
   and no read of a file goes past the size limit.
 
